@@ -1,0 +1,132 @@
+// The group's map: its junctions, the links between them, and the unreliable crossings.
+import unicode
+
+// Positions in a Network's lists. A JunctionId isn't the number on the sign, which can be shared.
+pub type JunctionId = Size
+pub type LinkId = Size
+pub type CrossingId = Size
+
+// Routing relies on every link having some length.
+pub type Length = u32 where it >= 1
+
+// `key` is the place name in the form in which names are compared.
+pub data Junction { number: Int, place: Text, key: Text }
+
+pub data Link {
+  from: JunctionId,
+  to: JunctionId,
+  meters: Length,
+  is_one_way: Bool = false,
+  crossing: CrossingId? = none,
+}
+
+pub type CrossingKind = ferry | bridge
+
+// A crossing can carry several links, such as a bridge's two one-way lanes. They close together.
+pub data Crossing { kind: CrossingKind, name: Text }
+
+// Which junctions have a number.
+type Owner = only(JunctionId) | several
+
+pub type Network {
+  pub readonly junctions: List<Junction> = [],
+  pub readonly links: List<Link> = [],
+  pub readonly crossings: List<Crossing> = [],
+  links_by_junction: List<List<LinkId>> = [],
+  by_name: Map<(Int, Text), JunctionId> = Map(),
+  by_number: Map<Int, Owner> = Map(),
+  crossings_by_name: Map<Text, CrossingId> = Map(),
+}
+  claim every id, junction in @junctions { @by_name.get((junction.number, junction.key)) == id }
+  claim every name, id in @by_name {
+    id < @junctions.size and @junctions[id].number == name.0 and @junctions[id].key == name.1
+  }
+  claim every id, junction in @junctions {
+    @by_number.get(junction.number) is some(owner) and (owner == :several or owner == :only(id))
+  }
+  claim every number, owner in @by_number {
+    if owner is :only(id) { id < @junctions.size and @junctions[id].number == number }
+  }
+
+pub type LookupError = unknown | ambiguous
+pub type EditError = same_junction_twice | other_kind_of_crossing
+
+pub fn Network.new() -> Network { Network {} }
+
+pub fn Network.add_junction(edit self, number: Int, place: Str) {
+  key = unicode.name_key(place)
+  if @by_name.has((number, key)) { fail EditError.same_junction_twice }
+
+  id = @junctions.size
+  @by_number[number] = if @by_number.has(number) { :several } else { :only(id) }
+  @by_name[(number, key)] = id
+  @junctions.push(Junction { number, place, key })
+  @links_by_junction.push([])
+}
+
+// Returns the crossing with this name, which is added if it's new.
+pub fn Network.add_crossing(edit self, kind: CrossingKind, name: Str) -> CrossingId {
+  id = @crossings_by_name.get_or_insert(unicode.name_key(name), @crossings.size)
+  if id == @crossings.size { @crossings.push(Crossing { kind, name }) }
+  if @crossings[id].kind != kind { fail EditError.other_kind_of_crossing }
+  id
+}
+
+pub fn Network.add_link(edit self, link: Link) {
+  @links_by_junction[link.from].push(@links.size)
+  @links_by_junction[link.to].push(@links.size)
+  @links.push(link)
+}
+
+// The links that start or end at a junction, in the order in which they were added.
+pub fn Network.links_at(self, junction: JunctionId) -> [LinkId] { @links_by_junction[junction] }
+
+// Finds the one junction that a number means, with or without a place name.
+pub fn Network.find(self, number: Int, place: Str?) -> JunctionId {
+  // It never picks one of several junctions that fit.
+  claim if succeeds {
+    result < @junctions.size
+      and every id, junction in @junctions { fits(junction, number, place) == (id == result) }
+  }
+
+  claim if fails LookupError.unknown {
+    every junction in @junctions { not fits(junction, number, place) }
+  }
+
+  if place is some(name) {
+    return @by_name.get((number, unicode.name_key(name))) else fail LookupError.unknown
+  }
+
+  match @by_number.get(number) else fail LookupError.unknown {
+    :only(id) => id
+    :several => fail LookupError.ambiguous
+  }
+}
+
+spec fn fits(junction: Junction, number: Int, place: Str?) -> Bool {
+  junction.number == number and if place is some(name) { junction.key == unicode.name_key(name) }
+}
+
+// Whether another junction, anywhere on the map, has this one's number.
+pub fn Network.shares_number(self, id: JunctionId) -> Bool {
+  claim every other, junction in @junctions {
+    if other != id and junction.number == @junctions[id].number { result }
+  }
+
+  @by_number.get(@junctions[id].number) == :several
+}
+
+// The number and the place name together always tell two junctions apart.
+pub proof fn names_differ(network: Network, a: JunctionId, b: JunctionId) {
+  require a < b < network.junctions.size
+  claim network.junctions[a].number != network.junctions[b].number
+    or network.junctions[a].key != network.junctions[b].key
+}
+
+pub Junction is Shown {
+  fn text(self) -> Text { "{@number} {@place}" }
+}
+
+pub Crossing is Shown {
+  fn text(self) -> Text { "{@kind.name} {@name}" }
+}
