@@ -1,0 +1,69 @@
+// Reads the group's map, whose lines look like these:
+//
+//     junction 12 Zaandam
+//     link 12 Zaandam <-> 34: 1200 m
+//     link 34 -> 35: 300 m, ferry Hempont
+import ./network { CrossingId, CrossingKind, Length, Link, Network }
+import ./statements { Statement }
+
+pub fn read(text: Str) -> Network {
+  var network = Network.new(), links = List<Statement>()
+  for statement in statements.read(text) {
+    match statement.keyword {
+      "junction" => add_junction(edit network, statement)
+      "link" => links.push(statement)
+      else =>
+        fail statement.mistake("expected 'junction' or 'link', but found '{statement.keyword}'")
+    }
+  }
+
+  // Links wait for all the junctions, since one further down can make a bare number ambiguous.
+  for statement in links { add_link(edit network, statement) }
+
+  network
+}
+
+fn add_junction(edit network: Network, statement: Statement) {
+  (number, some(place)) = statement.split_junction(statement.rest)
+    else fail statement.mistake("a junction needs a place name, as in 'junction 12 Zaandam'")
+  if place.has(':') or place.contains("->") {
+    fail statement.mistake("a place name can't contain ':' or '->'")
+  }
+
+  network.add_junction(number, place) catch _ {
+    fail statement.mistake("junction {number} {place} is already on the map")
+  }
+}
+
+fn add_link(edit network: Network, statement: Statement) {
+  malformed = statement.mistake("expected a link such as '12 <-> 34: 1200 m' or '12 -> 34: 1200 m'")
+  (ends, some(details)) = statement.rest.cut(':') else fail malformed
+  is_one_way = not ends.contains("<->")
+  (first, some(second)) = ends.cut_text(if is_one_way { "->" } else { "<->" }) else fail malformed
+  from = statement.find_junction(network, first)
+  to = statement.find_junction(network, second)
+  if from == to {
+    fail statement.mistake("a link has to join two different junctions")
+  }
+
+  (distance, crossing_text) = details.cut(',')
+  meters = parse_length(distance)
+    else fail statement.mistake("expected whole meters from 1 to {u32.max_value()}, as in '1200 m'")
+  crossing = crossing_text.map(text => add_crossing(edit network, statement, text))
+  network.add_link(Link { from, to, meters, is_one_way, crossing })
+}
+
+// The unit is required, so that "1,200 m" isn't taken for one meter.
+fn parse_length(text: Str) -> Length? {
+  digits = try text.trim().strip_suffix("m")
+  Length.of(try digits.trim().parse_digits(10))
+}
+
+fn add_crossing(edit network: Network, statement: Statement, text: Str) -> CrossingId {
+  malformed = statement.mistake("expected 'ferry NAME' or 'bridge NAME' after the comma")
+  (word, some(name)) = text.trim().cut(' ') else fail malformed
+  kind = CrossingKind.from_name(word) else fail malformed
+  network.add_crossing(kind, name) catch _ {
+    fail statement.mistake("{name} can't be both a ferry and a bridge")
+  }
+}

@@ -1,0 +1,76 @@
+import ./statements { Mistake }
+
+const junctions = "junction 12 Zaandam\njunction 34 Oostzaan\njunction 12 Den Ilp\n"
+
+// The message for a mistake in the line that follows `junctions`.
+fn complaint(line: Str) -> Text {
+  _ = read(junctions + line) catch e {
+    expect e.line == 4
+    return e.message
+  }
+
+  "no mistake"
+}
+
+test "reads two-way links, one-way links and crossings" {
+  network = read(
+    junctions + """
+      link 12 Zaandam <-> 34: 1200 m
+      link 34->12 den ilp:300m, ferry Het Schouw
+      link 12 Den Ilp -> 34: 310 m, ferry het schouw
+      """
+  )
+  expect network.links == [
+    Link { from: 0, to: 1, meters: 1200 },
+    Link { from: 1, to: 2, meters: 300, is_one_way: true, crossing: 0 },
+    Link { from: 2, to: 1, meters: 310, is_one_way: true, crossing: 0 },
+  ]
+  expect network.crossings.map(crossing => "{crossing}") == ["ferry Het Schouw"]
+}
+
+test "comments, spacing, leading zeros and the order of the lines don't matter" {
+  network =
+    read("\u{feff}link 7 <-> 08: 5 m # short\r\n\r\n\tjunction 07  Den\u{a0}Ilp\njunction 8 B")
+  expect network.junctions.map(junction => "{junction}") == ["7 Den Ilp", "8 B"]
+  expect network.links == [Link { from: 0, to: 1, meters: 5 }]
+}
+
+test "a junction further down makes a bare number ambiguous" {
+  expect read("junction 1 A\njunction 2 B\nlink 1 <-> 2: 5 m\njunction 2 C") fails Mistake {
+    line: 3,
+    message: "several junctions are numbered 2, so write one of: 2 B, 2 C",
+  }
+}
+
+test "mistakes in a junction" {
+  expect complaint("junktion 5 A") == "expected 'junction' or 'link', but found 'junktion'"
+  expect complaint("junction 5").starts_with("a junction needs a place name")
+  expect complaint("junction -5 A") == "expected a junction's number, but found '-5'"
+  expect complaint("junction 012 den  ILP") == "junction 12 den ILP is already on the map"
+  expect complaint(each("junction 5 A: B", "junction 5 A->B")).starts_with("a place name can't")
+  expect complaint(each("junction 12 Zaan\u{200b}dam", "junction 5 \u{1b}[2J"))
+    .contains("invisible")
+}
+
+test "mistakes in a link" {
+  expect complaint("link 34 <-> 56: 5 m") == "the map has no junction 56"
+  expect complaint("link 34 <-> 12 Ilp: 5 m")
+    == "the map has no junction 12 Ilp, only: 12 Zaandam, 12 Den Ilp"
+  expect complaint("link 34 <-> 34 Oostzaan: 5 m") == "a link has to join two different junctions"
+  expect complaint(each("link", "link 34 <- 12 Zaandam: 5 m", "link 34 -> 12 Zaandam 5 m"))
+    .starts_with("expected a link")
+
+  link = "link 34 -> 12 Zaandam:"
+  distance = each("", "5", "0 m", "-5 m", "1.200 m", "1,200 m", "2 km", "4294967296 m")
+  expect complaint("{link} {distance}").starts_with("expected whole meters")
+  expect complaint("{link} 5 m, {each("", "ferry", "tunnel X")}")
+    .starts_with("expected 'ferry NAME'")
+}
+
+test "a crossing has one kind" {
+  link = "link 34 -> 12 Zaandam: 5 m"
+  expect read("{junctions}{link}, ferry X\n{link}, bridge X") fails Mistake {
+    line: 5,
+    message: "X can't be both a ferry and a bridge",
+  }
+}
