@@ -130,3 +130,11 @@ pub Junction is Shown {
 pub Crossing is Shown {
   fn text(self) -> Text { "{@kind.name} {@name}" }
 }
+
+pub fn Link.other_end(self, end: JunctionId) -> JunctionId {
+  if end == @from { @to } else { @from }
+}
+
+pub fn Link.can_be_ridden_from(self, end: JunctionId) -> Bool {
+  end == @from or (end == @to and not @is_one_way)
+}

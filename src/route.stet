@@ -1,0 +1,86 @@
+// A route is a list of the junctions that a rider passes, in order.
+import ./network { JunctionId, LinkId, Network }
+import ./search { Directions }
+
+pub data Visit {
+  junction: JunctionId,
+  link: LinkId? = none,   // the link that leads here, which a route's first visit doesn't have
+  meters: Int = 0,        // the distance since the start of the ride
+  is_stop: Bool = false,  // whether the rider stops here this time
+}
+
+pub data NoRoute { from: JunctionId, to: JunctionId }
+
+// Each junction is joined to the one before by a link that's rideable in that direction, and is
+// further along by exactly that link's length.
+pub spec fn is_true_to_map(network: Network, route: [Visit]) -> Bool {
+  route.size > 0 and every i in 1..route.size { follows(network, route[i - 1], route[i]) }
+}
+
+pub spec fn follows(network: Network, before: Visit, visit: Visit) -> Bool {
+  id = visit.link else return false
+  link = network.links.get(id) else return false
+  is_forward = link.from == before.junction and link.to == visit.junction
+  is_backward = link.to == before.junction and link.from == visit.junction
+  (is_forward or (is_backward and not link.is_one_way))
+    and visit.meters == before.meters + link.meters
+}
+
+pub spec fn stops_at(route: [Visit], junction: JunctionId) -> Bool {
+  any visit in route { visit.is_stop and visit.junction == junction }
+}
+
+pub fn end_of(route: [Visit]) -> Visit { route[route.size - 1] }
+
+// The shortest route that visits the stops in this order.
+pub fn plan(
+  network: Network,
+  start: JunctionId,
+  stops: [JunctionId],
+  end: JunctionId,
+) -> List<Visit> {
+  claim if succeeds { is_true_to_map(network, result) }
+  claim if succeeds { result[0].junction == start and result[0].meters == 0 }
+  claim if succeeds { end_of(result).junction == end }
+  claim if succeeds {
+    every stop in stops { stops_at(result, stop) }
+  }
+
+  var route: List<Visit> = [Visit { junction: start }]
+  for stop in stops {
+    ride_to(edit route, network, stop)
+    mark_stop(edit route)
+  }
+
+  ride_to(edit route, network, end)
+  route
+}
+
+pub fn mark_stop(edit route: List<Visit>) { route[route.size - 1].is_stop = true }
+
+fn ride_to(edit route: List<Visit>, network: Network, goal: JunctionId) {
+  proved require is_true_to_map(network, route)
+
+  from = end_of(route).junction
+  directions = search.toward(network, goal, [from])
+  if directions.meters_from(from) is none { fail NoRoute { from, to: goal } }
+  follow(edit route, network, directions)
+}
+
+// Extends the route to the goal of the directions, which has to be within reach of its end.
+pub fn follow(edit route: List<Visit>, network: Network, directions: Directions) {
+  proved require is_true_to_map(network, route)
+  claim is_true_to_map(network, route) and end_of(route).junction == directions.goal
+  claim route.size >= old route.size and every i, visit in old route { route[i] == visit }
+
+  while end_of(route).junction != directions.goal {
+    here = end_of(route)
+    id = directions.next_link(network, here.junction)
+    link = network.links[id]
+    route.push(Visit {
+      junction: link.other_end(here.junction),
+      link: id,
+      meters: here.meters + link.meters,
+    })
+  }
+}

@@ -1,0 +1,45 @@
+// Finds the shortest ways to a goal, by searching backward from it.
+import graph
+import ./network { JunctionId, LinkId, Network }
+
+// How far the goal is from each junction that the search reached.
+pub type Directions { pub readonly goal: JunctionId, paths: graph.ShortestPaths }
+
+// The search ends once it has reached all the `origins`, so only their distances can be relied on.
+pub fn toward(network: Network, goal: JunctionId, origins: [JunctionId]) -> Directions {
+  claim result.goal == goal
+
+  var search = graph.Search.new(network.junctions.size), waiting = Set.of(origins)
+  search.start([graph.Step { to: goal, cost: 0 }])
+  while search.next() is some((at, _)) {
+    _ = waiting.swap_remove(at)
+    if waiting.is_empty() { break }
+
+    for id in network.links_at(at) {
+      link = network.links[id]
+      before = link.other_end(at)
+      if link.can_be_ridden_from(before) {
+        _ = search.relax(graph.Step { to: before, cost: link.meters })
+      }
+    }
+  }
+
+  Directions { goal, paths: search.paths }
+}
+
+// Returns none if the goal can't be reached from there.
+pub fn Directions.meters_from(self, origin: JunctionId) -> Int? { @paths.cost(origin) }
+
+// The link to take from a junction on the way to the goal. Of equally short ways, it takes the link
+// that comes first on the map.
+pub fn Directions.next_link(self, network: Network, at: JunctionId) -> LinkId {
+  claim result < network.links.size and network.links[result].can_be_ridden_from(at)
+
+  for id in network.links_at(at) {
+    link = network.links[id]
+    remaining = @meters_from(link.other_end(at)) else continue
+    if link.can_be_ridden_from(at) and @meters_from(at) == remaining + link.meters { return id }
+  }
+
+  panic("the search reached this junction by one of its links")
+}
