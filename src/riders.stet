@@ -1,0 +1,88 @@
+// Reads the riders' commutes, which look like this:
+//
+//     rider Anneke
+//       home 12 Zaandam
+//       stop 34
+//       work 46
+import unicode
+import ./network { JunctionId, Network }
+import ./statements { Statement }
+
+pub table Direction | destination: Str {
+  to_work           | "work"
+  to_home           | "home"
+}
+
+pub data Stop { junction: JunctionId, only: Direction? = none }
+
+// The stops are in order from home to work, even those that are only for the ride home.
+pub data Rider { name: Text, home: JunctionId, work: JunctionId, stops: List<Stop> = [] }
+
+// Where one of a rider's two rides has to go, with its stops in the order that they're visited.
+pub data Itinerary { start: JunctionId, stops: List<JunctionId>, end: JunctionId }
+
+pub fn Rider.itinerary(self, direction: Direction) -> Itinerary {
+  stops = @stops.filter(stop => (stop.only else direction) == direction).map(stop => stop.junction)
+  match direction {
+    :to_work => Itinerary { start: @home, stops, end: @work }
+    :to_home => Itinerary { start: @work, stops: stops.reversed(), end: @home }
+  }
+}
+
+pub fn read(text: Str, network: Network) -> List<Rider> {
+  all = statements.read(text)
+  var riders = List<Rider>(), names = Set<Text>(), at = 0
+  while at < all.size {
+    heading = all[at]
+    if heading.keyword != "rider" or heading.rest.is_empty() {
+      fail heading.mistake("expected a rider's name, as in 'rider Anneke'")
+    }
+
+    if not names.add(unicode.name_key(heading.rest)) {
+      fail heading.mistake("there's already a rider named {heading.rest}")
+    }
+
+    rest = all[at + 1..]
+    count = rest.find_where(statement => statement.keyword == "rider") else rest.size
+    riders.push(read_rider(heading, rest[..count], network))
+    at += 1 + count
+  }
+
+  riders
+}
+
+fn read_rider(heading: Statement, details: [Statement], network: Network) -> Rider {
+  var stops = List<Stop>()
+  for statement in details {
+    only: Direction? = match statement.keyword {
+      "home" | "work" => continue
+      "stop" => none
+      "stop-to-work" => :to_work
+      "stop-to-home" => :to_home
+      else => fail statement.mistake("expected {keywords}, but found '{statement.keyword}'")
+    }
+
+    stops.push(Stop { junction: statement.find_junction(network, statement.rest), only })
+  }
+
+  home = read_endpoint("home", heading, details, network)
+  work = read_endpoint("work", heading, details, network)
+  Rider { name: heading.rest, home, work, stops }
+}
+
+const keywords = "'rider', 'home', 'work', 'stop', 'stop-to-work' or 'stop-to-home'"
+
+fn read_endpoint(
+  keyword: Str,
+  heading: Statement,
+  details: [Statement],
+  network: Network,
+) -> JunctionId {
+  found = details.filter(statement => statement.keyword == keyword)
+  if found.get(1) is some(second) {
+    fail second.mistake("{heading.rest} already has a '{keyword}' line")
+  }
+
+  statement = found.first() else fail heading.mistake("{heading.rest} needs a '{keyword}' line")
+  statement.find_junction(network, statement.rest)
+}

@@ -1,0 +1,42 @@
+import ./helpers { map_of }
+import ./map_file
+
+fn complaint(text: Str) -> Text {
+  _ = read(text, map_of([])) catch e { return "{e.line}: {e.message}" }
+  "no mistake"
+}
+
+test "reads several riders" {
+  text = "rider Anneke de Wit\n home 1\n stop 2\n work 3\nrider Bram\n work 4 Place 4\n home 5"
+  expect read(text, map_of([])) == [
+    Rider { name: "Anneke de Wit", home: 1, work: 3, stops: [Stop { junction: 2 }] },
+    Rider { name: "Bram", home: 5, work: 4 },
+  ]
+}
+
+test "the ride home visits its own stops, last first" {
+  text = "rider A\nhome 1\nstop 2\nstop-to-work 3\nstop-to-home 4\nstop 5\nwork 6"
+  rider = read(text, map_of([]))[0]
+  expect rider.itinerary(:to_work) == Itinerary { start: 1, stops: [2, 3, 5], end: 6 }
+  expect rider.itinerary(:to_home) == Itinerary { start: 6, stops: [5, 4, 2], end: 1 }
+}
+
+test "a shared number needs its place name" {
+  network = map_file.read("junction 1 A\njunction 1 B")
+  expect read("rider R\nhome 1 b\nwork 1 a", network) == [Rider { name: "R", home: 1, work: 0 }]
+  expect read("rider R\nhome 1\nwork 1 A", network) fails statements.Mistake {
+    line: 2,
+    message: "several junctions are numbered 1, so write one of: 1 A, 1 B",
+  }
+}
+
+test "mistakes" {
+  expect complaint(each("home 1", "rider")) == "1: expected a rider's name, as in 'rider Anneke'"
+  expect complaint("rider A\nwork 1\nrider B\nhome 2") == "1: A needs a 'home' line"
+  expect complaint("rider A\nhome 1") == "1: A needs a 'work' line"
+  expect complaint("rider A\nhome 1\nwork 2\nhome 3") == "4: A already has a 'home' line"
+  expect complaint("rider A\nhome 1\nwork 2\nrider a") == "4: there's already a rider named a"
+  expect complaint("rider A\nvia 1").starts_with("2: expected 'rider', 'home'")
+  expect complaint("rider A\nstop 77") == "2: the map has no junction 77"
+  expect complaint("rider A\nstop 1 2") == "2: the map has no junction 1 2, only: 1 Place 1"
+}
