@@ -1,6 +1,6 @@
 // A route is a list of the junctions that a rider passes, in order.
-import ./network { JunctionId, LinkId, Network }
-import ./search { Directions }
+import ./network { CrossingId, JunctionId, LinkId, Network }
+import ./search { Obstacles }
 
 pub data Visit {
   junction: JunctionId,
@@ -26,9 +26,21 @@ pub spec fn follows(network: Network, before: Visit, visit: Visit) -> Bool {
     and visit.meters == before.meters + link.meters
 }
 
+// Whether the link that leads to this visit is on the crossing.
+pub spec fn crosses(network: Network, visit: Visit, crossing: CrossingId) -> Bool {
+  visit.link is some(id) and network.links.get(id) is some(link) and link.crossing == crossing
+}
+
+pub spec fn avoids(network: Network, route: [Visit], crossing: CrossingId) -> Bool {
+  every visit in route { not crosses(network, visit, crossing) }
+}
+
 pub spec fn stops_at(route: [Visit], junction: JunctionId) -> Bool {
   any visit in route { visit.is_stop and visit.junction == junction }
 }
+
+// The crossing that leads to this visit, if any.
+pub fn Visit.crossing(self, network: Network) -> CrossingId? { network.links[try @link].crossing }
 
 pub fn end_of(route: [Visit]) -> Visit { route[route.size - 1] }
 
@@ -58,22 +70,26 @@ pub fn plan(
 
 pub fn mark_stop(edit route: List<Visit>) { route[route.size - 1].is_stop = true }
 
-fn ride_to(edit route: List<Visit>, network: Network, goal: JunctionId) {
+// Extends the route to the goal, by the shortest way that the obstacles allow.
+pub fn ride_to(
+  edit route: List<Visit>,
+  network: Network,
+  goal: JunctionId,
+  obstacles: Obstacles = Obstacles {},
+) {
   proved require is_true_to_map(network, route)
+  claim is_true_to_map(network, route)
+  claim if succeeds { end_of(route).junction == goal }
+  claim route.size >= old route.size and every i, visit in old route { route[i] == visit }
+  claim if obstacles.closed is some(closed) and avoids(network, old route, closed) {
+    avoids(network, route, closed)
+  }
 
   from = end_of(route).junction
-  directions = search.toward(network, goal, [from])
+  directions = search.toward(network, goal, [from], obstacles)
   if directions.meters_from(from) is none { fail NoRoute { from, to: goal } }
-  follow(edit route, network, directions)
-}
 
-// Extends the route to the goal of the directions, which has to be within reach of its end.
-pub fn follow(edit route: List<Visit>, network: Network, directions: Directions) {
-  proved require is_true_to_map(network, route)
-  claim is_true_to_map(network, route) and end_of(route).junction == directions.goal
-  claim route.size >= old route.size and every i, visit in old route { route[i] == visit }
-
-  while end_of(route).junction != directions.goal {
+  while end_of(route).junction != goal {
     here = end_of(route)
     id = directions.next_link(network, here.junction)
     link = network.links[id]

@@ -1,13 +1,26 @@
 // Finds the shortest ways to a goal, by searching backward from it.
 import graph
-import ./network { JunctionId, LinkId, Network }
+import ./network { CrossingId, JunctionId, Link, LinkId, Network }
+
+// A way can start at a barred junction, but can't lead to one.
+pub data Obstacles { closed: CrossingId? = none, barred: Set<JunctionId> = Set() }
+
+fn Obstacles.allow(self, link: Link, from: JunctionId) -> Bool {
+  is_closed = link.crossing is not none and link.crossing == @closed
+  link.can_be_ridden_from(from) and not is_closed and not @barred.has(link.other_end(from))
+}
 
 // How far the goal is from each junction that the search reached.
-pub type Directions { pub readonly goal: JunctionId, paths: graph.ShortestPaths }
+pub type Directions { pub readonly obstacles: Obstacles, paths: graph.ShortestPaths }
 
 // The search ends once it has reached all the `origins`, so only their distances can be relied on.
-pub fn toward(network: Network, goal: JunctionId, origins: [JunctionId]) -> Directions {
-  claim result.goal == goal
+pub fn toward(
+  network: Network,
+  goal: JunctionId,
+  origins: [JunctionId],
+  obstacles: Obstacles = Obstacles {},
+) -> Directions {
+  claim result.obstacles.closed == obstacles.closed
 
   var search = graph.Search.new(network.junctions.size), waiting = Set.of(origins)
   search.start([graph.Step { to: goal, cost: 0 }])
@@ -18,13 +31,13 @@ pub fn toward(network: Network, goal: JunctionId, origins: [JunctionId]) -> Dire
     for id in network.links_at(at) {
       link = network.links[id]
       before = link.other_end(at)
-      if link.can_be_ridden_from(before) {
+      if obstacles.allow(link, before) {
         _ = search.relax(graph.Step { to: before, cost: link.meters })
       }
     }
   }
 
-  Directions { goal, paths: search.paths }
+  Directions { obstacles, paths: search.paths }
 }
 
 // Returns none if the goal can't be reached from there.
@@ -34,11 +47,12 @@ pub fn Directions.meters_from(self, origin: JunctionId) -> Int? { @paths.cost(or
 // that comes first on the map.
 pub fn Directions.next_link(self, network: Network, at: JunctionId) -> LinkId {
   claim result < network.links.size and network.links[result].can_be_ridden_from(at)
+  claim if @obstacles.closed is some(closed) { network.links[result].crossing != closed }
 
   for id in network.links_at(at) {
     link = network.links[id]
     remaining = @meters_from(link.other_end(at)) else continue
-    if link.can_be_ridden_from(at) and @meters_from(at) == remaining + link.meters { return id }
+    if @obstacles.allow(link, at) and @meters_from(at) == remaining + link.meters { return id }
   }
 
   panic("the search reached this junction by one of its links")
