@@ -8,9 +8,9 @@ import unicode
 import ./network { JunctionId, Network }
 import ./statements { Statement }
 
-pub table Direction | destination: Str {
-  to_work           | "work"
-  to_home           | "home"
+pub table Direction | destination: Str | title: Str     | arrival: Str {
+  to_work           | "work"           | "ride to work" | "at work"
+  to_home           | "home"           | "ride home"    | "home"
 }
 
 pub data Stop { junction: JunctionId, only: Direction? = none }

@@ -1,0 +1,70 @@
+import ./helpers { map_of }
+import ./map_file
+import ./network { JunctionId }
+import ./riders { Itinerary }
+
+fn strips(
+  network: Network,
+  start: JunctionId,
+  stops: List<JunctionId>,
+  end: JunctionId,
+) -> List<Strip> {
+  for_ride(network, "Ann", :to_work, ride.plan(network, Itinerary { start, stops, end }), 0)
+}
+
+fn texts(notes: [Note]) -> List<Text> { notes.map(note => note.text) }
+
+test "a place is named at the ends, at a stop, and if its number is used elsewhere on the map" {
+  network = map_file.read("""
+    junction 1 A
+    junction 2 B
+    junction 3 C
+    junction 4 D
+    junction 5 E
+    junction 3 Far away
+    link 1 -> 2: 1 m
+    link 2 -> 3 C: 10 m
+    link 3 C -> 4: 100 m
+    link 4 -> 5: 1000 m
+    """)
+  entries = strips(network, 0, [3], 4)[0].entries
+  expect entries.map(entry => entry.place else "") == ["A", "", "C", "D", "E"]
+  expect entries.map(entry => (entry.leg else 0, entry.meters))
+    == [(0, 0), (1, 1), (10, 11), (100, 111), (1000, 1111)]
+}
+
+test "the rider is told of a detour where it turns off, and how to rejoin" {
+  network = map_of([
+    "1 <-> 2: 10 m",
+    "2 <-> 3: 10 m",
+    "3 <-> 4: 10 m, ferry Pont",
+    "4 <-> 5: 10 m, bridge Brug",
+    "5 <-> 9: 10 m, ferry Veer",
+    "2 <-> 4: 50 m",
+    "5 <-> 9: 15 m",
+  ])
+  [usual, first, second] = strips(network, 1, [], 9) else panic("two crossings have a detour")
+  expect usual.entries.map(entry => entry.alerts.join("; ")) == [
+    "",
+    "Pont closed? Take detour A",
+    "",
+    "No detour if Brug is closed",
+    "Veer closed? Take detour B",
+    "",
+  ]
+  expect usual.entries.map(entry => entry.crossing else "")
+    == ["", "", "", "ferry Pont", "bridge Brug", "ferry Veer"]
+  expect texts(first.heading) == ["Ann: detour A", "On the ride to work, if ferry Pont is closed"]
+  expect texts(first.ending) == ["Rejoin the ride to work at 30 m", "80 m in all, 30 m more"]
+  expect texts(second.ending) == ["Arrive at work", "55 m in all, 5 m more"]
+}
+
+test "a detour names the stop that it skips, and can be the shorter ride" {
+  island = strips(map_of(["1 <-> 2: 10 m, ferry Pont", "1 <-> 9: 5 m"]), 1, [2], 9)[1]
+  expect texts(island.heading).last() == "Skips the stop at 2 Place 2"
+
+  // The usual ride is back at junction 1 after 20 m, and the rest is the same.
+  expect texts(island.ending) == ["Rejoin the ride to work at 20 m", "5 m in all, 20 m less"]
+}
+
+expect [0, 25, 26, 27, 701, 702].map(index => letter(index)) == ["A", "Z", "AA", "AB", "ZZ", "AAA"]
