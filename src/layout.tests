@@ -1,0 +1,56 @@
+fn wrapped(text: Str, columns: Int, style: Style = :plain) -> List<Text> {
+  wrap(style, text, columns).filter_map(row => if row is :words(_, line) { line } else { none })
+}
+
+fn entry(number: Int, meters: Int, place: Text? = none) -> Entry {
+  Entry { crossing: none, number, place, leg: 5, meters, is_stop: false, alerts: [] }
+}
+
+fn strip_of(entries: List<Entry>) -> Strip {
+  Strip { rider: "Anneke van der Meer", label: "home", heading: [], entries, ending: [] }
+}
+
+test "wraps at spaces, and keeps a distance with its unit" {
+  expect wrapped("Rejoin the ride at 1200 m", 12) == ["Rejoin the", "ride at", "1200 m"]
+  expect wrapped("Pont closed?", 12, :alert) == ["! Pont", "! closed?"]
+}
+
+test "splits a long word, but not a letter from its accent" {
+  expect wrapped("Gasselternijveenschemond", 15) == ["Gasselternijvee", "nschemond"]
+  expect wrapped("Su\u{301}dwest", 2) == ["Su\u{301}", "dw", "es", "t"]
+}
+
+test "wrapping loses nothing and stays within the width" (words: List<Text>, width: Width) {
+  text = words.join(" ")
+  columns = Format { width }.columns()
+  lines = wrapped(text, columns)
+  expect lines.join("").replace(" ", "") == text.words().list().join("")
+  expect lines.all(
+    line => unicode.display_width(line) <= columns or unicode.grapheme_count(line) == 1
+  )
+}
+
+test "a fold doesn't come between a junction and its name" {
+  folded = panels(strip_of(List.filled(5, entry(12, 5, "Zaandam"))), Format { panel_length: 40 })
+  expect folded.map(panel => panel.rows.size) == [4, 4, 2]
+  expect folded.map(panel => panel.caption)
+    == ["Anneke … home 1/3", "Anneke … home 2/3", "Anneke … home 3/3"]
+}
+
+test "a name that's longer than a panel goes on over the fold" {
+  folded = panels(strip_of([entry(12, 5, "x".repeat(17 * 10))]), Format { panel_length: 40 })
+  expect folded.map(panel => panel.rows.size) == [7, 4]
+}
+
+test "numbers that are too wide for one row get a line each" {
+  expect entry_rows(entry(12, 1_234_567), 15) == [:junction("12", "+5 m", "1234567 m")]
+  expect entry_rows(entry(12, 12_345_678), 15)
+    == [:words(:title, "+5 m"), :words(:title, "(12)"), :words(:title, "12345678 m")]
+}
+
+test "a caption stays within the width even if there are thousands of panels" {
+  folded =
+    panels(strip_of(List.filled(40_000, entry(1, 5))), Format { width: 32, panel_length: 40 })
+  expect folded[0].caption == "A… home 1/10000"
+  expect folded[9999].caption == "…me 10000/10000"
+}
