@@ -33,7 +33,11 @@ pub fn panels(strip: Strip, format: Format) -> List<Panel> {
     strip.heading.flat_map(note => wrap(note.style, note.text, columns)),
   ]
   for entry in strip.entries { blocks.push(entry_rows(entry, columns)) }
-  blocks.push(strip.ending.flat_map(note => wrap(note.style, note.text, columns)))
+
+  // The ending stays with the last junction.
+  blocks[blocks.size - 1].append(
+    strip.ending.flat_map(note => wrap(note.style, note.text, columns))
+  )
 
   folded = fold(blocks, format.lines())
   List.filled_by(folded.size, index => {
@@ -82,7 +86,11 @@ fn wrap(style: Style, text: Str, columns: Int) -> List<Row> {
     }
   }
 
-  lines.map(line => :words(style, marker + line))
+  indent = " ".repeat(marker.size)
+  List.filled_by(
+    lines.size,
+    at => :words(style, "{if at == 0 { marker } else { indent }}{lines[at]}"),
+  )
 }
 
 // Splits at spaces, but keeps a distance such as "1200 m" in one piece.

@@ -12,7 +12,7 @@ fn strip_of(entries: List<Entry>) -> Strip {
 
 test "wraps at spaces, and keeps a distance with its unit" {
   expect wrapped("Rejoin the ride at 1200 m", 12) == ["Rejoin the", "ride at", "1200 m"]
-  expect wrapped("Pont closed?", 12, :alert) == ["! Pont", "! closed?"]
+  expect wrapped("Pont closed?", 12, :alert) == ["! Pont", "  closed?"]
 }
 
 test "splits a long word, but not a letter from its accent" {

@@ -23,6 +23,8 @@ pub fn toward(
   claim result.obstacles.closed == obstacles.closed
 
   var search = graph.Search.new(network.junctions.size), waiting = Set.of(origins)
+
+  // allow(slow-guard): the list that's checked has one item.
   search.start([graph.Step { to: goal, cost: 0 }])
   while search.next() is some((at, _)) {
     _ = waiting.swap_remove(at)
