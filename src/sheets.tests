@@ -1,0 +1,43 @@
+import ./strip { Entry }
+
+fn strip_of(junctions: Int) -> Strip {
+  entries = List.filled_by(junctions, number => {
+    Entry {
+      crossing: none,
+      number,
+      place: none,
+      leg: 1,
+      meters: number,
+      is_stop: false,
+      alerts: [],
+    }
+  })
+
+  Strip { rider: "Ann", label: "work", heading: [], entries, ending: [] }
+}
+
+test "a strip that's longer than a sheet is cut into pieces with tabs" {
+  [sheet] = arrange([strip_of(30), strip_of(1)], Format {}) else panic("it fits on one sheet")
+  expect sheet.map(each => (each.left, each.top, each.piece.panels.size, each.piece.has_tab))
+    == [(0, 0, 3, true), (38, 0, 1, false), (38, 82, 1, false)]
+}
+
+test "every panel is placed once, on the paper, and no two pieces overlap" (
+  sizes: List<u8>,
+  format: Format,
+) {
+  strips = sizes.map(size => strip_of(size))
+  sheets = arrange(strips, format)
+  expect sheets.flat_map(sheet => sheet.flat_map(placed => placed.piece.panels))
+    == strips.flat_map(strip => layout.panels(strip, format))
+  for sheet in sheets {
+    for at, placed in sheet {
+      expect placed.left + format.width <= width
+        and placed.top + placed.piece.length(format) <= height
+      expect sheet[..at].all(other => {
+        other.left + format.width < placed.left
+          or other.top + other.piece.length(format) < placed.top
+      })
+    }
+  }
+}
