@@ -5,6 +5,7 @@ import cli
 import io
 import system
 import ./commute
+import ./html_strips
 import ./layout { Format, PanelLength, Width }
 import ./map_file
 import ./riders { Rider }
@@ -17,6 +18,7 @@ data Options {
   map: cli.File,                   // the junctions, links and crossings
   riders: cli.File,                // each rider's home, work and stops
   rider: List<Text>,               // only this rider's strips
+  html: cli.File?,                 // save a page to print, in place of showing text
   width: Width = 36,               // a strip's width in millimeters
   panel_length: PanelLength = 80,  // the millimeters between folds
 }
@@ -25,6 +27,7 @@ Options is cli.Cli {
   map as "MAP",
   riders as "RIDERS",
   rider as "--rider NAME",
+  html as "--html FILE",
   width as "--width MM",
   panel_length as "--panel-length MM"
 }
@@ -47,6 +50,18 @@ fn mistake_in(path: Path, mistake: Mistake) -> Failure {
   Failure { trouble: :bad_input, message: "{path}:{mistake.line}: {mistake.message}" }
 }
 
+fn refuse_to_overwrite(page: Path, inputs: [Path]) {
+  for input in inputs {
+    is_input = io.is_same_file(page, input) catch e {
+      fail Failure { trouble: :bad_command, message: e.unquoted() }
+    }
+
+    if is_input {
+      fail Failure { trouble: :bad_command, message: "--html would overwrite {input}" }
+    }
+  }
+}
+
 // No names means everyone.
 fn choose(everyone: [Rider], names: [Text]) -> List<Rider> {
   for name in names {
@@ -61,6 +76,9 @@ fn choose(everyone: [Rider], names: [Text]) -> List<Rider> {
 fn run(options: Options) {
   map_path = options.map.path()
   riders_path = options.riders.path()
+  page_path = options.html?.path()
+  if page_path is some(page) { refuse_to_overwrite(page, [map_path, riders_path]) }
+
   network = map_file.read(read_file(map_path)) catch Mistake(e) { fail mistake_in(map_path, e) }
   everyone = riders.read(read_file(riders_path), network) catch Mistake(e) {
     fail mistake_in(riders_path, e)
@@ -81,9 +99,19 @@ fn run(options: Options) {
   }
 
   format = Format { width: options.width, panel_length: options.panel_length }
-  io.with_stdout(add => add(text_strips.draw(strips, format))) catch e {
-    fail Failure { trouble: :lost_output, message: "the output is incomplete: {e.unquoted()}" }
+  write(strips, format, page_path) catch e {
+    fail Failure { trouble: :lost_output, message: "couldn't write the strips: {e.unquoted()}" }
   }
+}
+
+fn write(strips: [Strip], format: Format, page_path: Path?) {
+  output = if page_path is none {
+    text_strips.draw(strips, format)
+  } else {
+    html_strips.draw(strips, format)
+  }
+
+  io.save_or_print(page_path, add => add(output))
 }
 
 fn main() -> u8 {

@@ -113,3 +113,18 @@ fn output_size(map: Str, commutes: Str) -> Int {
     0
   }
 }
+
+test "--html saves a page, but never over an input or after a mistake" with scenarios {
+  with_tool(() => {
+    expect run_command("map riders --html page") == CommandResult {}
+    page = scenarios.read_file("page") else ""
+    expect page.starts_with("<!doctype html>") and page.contains("Take detour A")
+
+    expect run_command("map riders --html ./map") == refusal(2, "--html would overwrite map")
+    expect run_command("map riders --html riders") == refusal(2, "--html would overwrite riders")
+    expect run_command("map map --html page").exit_code == 1
+    expect scenarios.read_file("page") == page
+    expect run_command("map riders --html nowhere/page")
+      == refusal(3, "couldn't write the strips: nowhere/page: no such file or folder")
+  })
+}

@@ -1,0 +1,40 @@
+import ./strip { Entry }
+
+fn page_for(junctions: Int, place: Text? = none, format: Format = Format {}) -> Text {
+  entry = Entry {
+    crossing: none,
+    number: 12,
+    place,
+    leg: 5,
+    meters: 70,
+    is_stop: false,
+    alerts: [],
+  }
+
+  strip = Strip {
+    rider: "Ann",
+    label: "A",
+    heading: [],
+    entries: List.filled(junctions, entry),
+    ending: [],
+  }
+
+  draw([strip], format)
+}
+
+test "one unit of the drawing is a millimeter, and a strip has the size that was asked for" {
+  page = page_for(1, format: Format { width: 45, panel_length: 60 })
+  expect page.contains(`<svg width="190mm" height="259mm" viewBox="0 0 190 259"`)
+  expect page.contains(`<rect class="cut" width="45" height="60"/>`)
+}
+
+test "a long strip has folds, tabs and as many sheets as it needs" {
+  page = page_for(9 * 16)
+  expect page.count("class='fold'") == 10 and page.count("class='tab'") == 5
+  expect page.count("<svg") == 2 and page.contains("Sheet 2/2")
+  expect page.count(">12</text>") == 9 * 16
+}
+
+test "a name can't add markup" {
+  expect page_for(1, "<b>&").contains(">&lt;b&gt;&amp;</text>")
+}
