@@ -13,3 +13,19 @@
 5. My ride starts and ends where I said and visits my stops, and so does my ride home.
 6. Every unreliable crossing on my ride has a detour that I'm told of in time, or my strip says that there's none.
 7. Folding my strip loses nothing, and nothing runs off its edge.
+
+## Other rules
+- Of equally short ways, a ride takes the link that comes first in the map file.
+- Passing a stop's junction before its turn doesn't count as stopping. A junction that's listed twice in a row is one stop.
+- If a file has a mistake, or any chosen rider's ride is impossible, the first problem is reported and no strips are written. A riders file with no riders is a mistake.
+- A crossing with no detour is marked on the strip at the junction before it, and gets a warning on standard error. The exit code is still 0.
+- Consecutive links on one crossing share a detour, unless there's a stop between them. If a ride uses a crossing twice, each trip has its own detour, and the second can't turn off before the first trip.
+- A detour turns off before a stop only if the closure would strand the rider there. Its strip names each stop that it skips.
+- A detour's strip ends where the rest of the ride is the same as usual. Its running distance carries on from the turn-off, and it gives the usual strip's distance at which to rejoin, and the new total.
+- A rider's detours are lettered A, B, C and so on, through both rides.
+- A place name is also printed at each end of a strip and at each stop. It's wrapped, and never shortened.
+- A fold comes between junctions, unless one junction's lines are longer than a panel. A strip that's longer than a sheet comes in pieces, with tabs to glue.
+- 07 and 7 are the same junction number, which is printed as 7.
+- Names of places, crossings and riders are compared without regard to case or to the amount of space between words. They can't contain `#`, or control or invisible characters, and a place name can't contain `:` or `->`.
+- A link joins two different junctions, and is from 1 to 4,294,967,295 whole meters long. Two junctions can have several links between them.
+- `--html` replaces its file, but refuses to replace either input.
