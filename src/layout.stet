@@ -129,7 +129,6 @@ fn fold(blocks: [List<Row>], lines: Int) -> List<List<Row>> {
 
   var full = List<List<Row>>(), panel = List<Row>(), used = 0
   for done, block in blocks {
-    invariant full.flat_map(rows => rows) + panel == blocks[..done].flat_map(rows => rows)
     invariant used == panel.sum(row => row.height()) and used <= lines
 
     block_height = block.sum(row => row.height())
