@@ -18,7 +18,9 @@ pub data Stop { junction: JunctionId, only: Direction? = none }
 // The stops are in order from home to work, even those that are only for the ride home.
 pub data Rider { name: Text, home: JunctionId, work: JunctionId, stops: List<Stop> = [] }
 
-pub fn Rider.is_named(self, name: Str) -> Bool { unicode.name_key(@name) == unicode.name_key(name) }
+pub fn Rider.is_named(self, name: Str) -> Bool {
+  unicode.name_key(@name) == unicode.name_key(unicode.words(name).join(" "))
+}
 
 // Where one of a rider's two rides has to go, with its stops in the order that they're visited.
 pub data Itinerary { start: JunctionId, stops: List<JunctionId>, end: JunctionId }

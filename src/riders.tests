@@ -40,3 +40,8 @@ test "mistakes" {
   expect complaint("rider A\nstop 77") == "2: the map has no junction 77"
   expect complaint("rider A\nstop 1 2") == "2: the map has no junction 1 2, only: 1 Place 1"
 }
+
+test "a name from the command line is spaced like one from the file" {
+  rider = read("rider Anneke  de Wit\nhome 1\nwork 2", map_of([]))[0]
+  expect rider.is_named("anneke  de wit") and not rider.is_named("Anneke")
+}
