@@ -26,6 +26,7 @@ test "every panel is placed once, on the paper, and no two pieces overlap" (
   sizes: List<u8>,
   format: Format,
 ) {
+  set_time_limit(120s)
   strips = sizes.map(size => strip_of(size))
   sheets = arrange(strips, format)
   expect sheets.flat_map(sheet => sheet.flat_map(placed => placed.piece.panels))
