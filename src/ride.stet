@@ -2,7 +2,7 @@
 import ./detour { Detour, gets_around }
 import ./network { CrossingId, Network }
 import ./riders { Itinerary }
-import ./route { Visit, crosses, end_of, is_true_to_map, stops_at }
+import ./route { Visit, crosses, end_of, is_true_to_map, stops_at, stops_of, without_repeats }
 
 // One trip over a crossing, whose first link leads to the position `far_side` of the usual route.
 pub data Passage { crossing: CrossingId, far_side: Size, detour: Detour? }
@@ -24,6 +24,7 @@ pub fn plan(network: Network, itinerary: Itinerary) -> Ride {
       and result.route[0].junction == itinerary.start
       and result.route[0].meters == 0
       and end_of(result.route).junction == itinerary.end
+      and stops_of(result.route) == without_repeats(itinerary.stops)
       and every stop in itinerary.stops { stops_at(result.route, stop) }
   }
 

@@ -25,7 +25,25 @@ pub fn Rider.is_named(self, name: Str) -> Bool {
 // Where one of a rider's two rides has to go, with its stops in the order that they're visited.
 pub data Itinerary { start: JunctionId, stops: List<JunctionId>, end: JunctionId }
 
+// The ride home has the ends the other way round, and takes its own stops last first.
+pub spec fn is_asked_for(rider: Rider, direction: Direction, itinerary: Itinerary) -> Bool {
+  match direction {
+    :to_work => itinerary.start == rider.home
+      and itinerary.stops == stops_not_for(rider, :to_home)
+      and itinerary.end == rider.work
+    :to_home => itinerary.start == rider.work
+      and itinerary.stops == stops_not_for(rider, :to_work).reversed()
+      and itinerary.end == rider.home
+  }
+}
+
+spec fn stops_not_for(rider: Rider, other: Direction) -> [JunctionId] {
+  rider.stops.filter(stop => stop.only != other).map(stop => stop.junction)
+}
+
 pub fn Rider.itinerary(self, direction: Direction) -> Itinerary {
+  claim is_asked_for(self, direction, result)
+
   stops = @stops.filter(stop => (stop.only else direction) == direction).map(stop => stop.junction)
   match direction {
     :to_work => Itinerary { start: @home, stops, end: @work }

@@ -39,6 +39,29 @@ pub spec fn stops_at(route: [Visit], junction: JunctionId) -> Bool {
   any visit in route { visit.is_stop and visit.junction == junction }
 }
 
+// The junctions at which the rider stops, in order.
+pub spec fn stops_of(route: [Visit]) -> [JunctionId] {
+  route.filter(visit => visit.is_stop).map(visit => visit.junction)
+}
+
+// A junction that's listed twice in a row is one stop.
+pub spec fn without_repeats(stops: [JunctionId]) -> [JunctionId] {
+  last = stops.last() else return []
+  earlier = stops[..stops.size - 1]
+  if earlier.last() == last { without_repeats(earlier) } else { without_repeats(earlier) + [last] }
+}
+
+// The route makes just these stops, in this order, and has ridden no further than the last of them.
+pub spec fn has_made(route: [Visit], stops: [JunctionId]) -> Bool {
+  end = route.last() else return false
+  stops_of(route) == without_repeats(stops)
+    and if stops.last() is some(last) {
+      end.is_stop and end.junction == last
+    } else {
+      not end.is_stop
+    }
+}
+
 // The crossing that leads to this visit, if any.
 pub fn Visit.crossing(self, network: Network) -> CrossingId? { network.links[try @link].crossing }
 
@@ -53,13 +76,19 @@ pub fn plan(
 ) -> List<Visit> {
   claim if succeeds { is_true_to_map(network, result) }
   claim if succeeds { result[0].junction == start and result[0].meters == 0 }
+  claim if succeeds { result[0].link is none }
   claim if succeeds { end_of(result).junction == end }
   claim if succeeds {
     every stop in stops { stops_at(result, stop) }
   }
 
+  claim if succeeds { stops_of(result) == without_repeats(stops) }
+
   var route: List<Visit> = [Visit { junction: start }]
-  for stop in stops {
+  for done, stop in stops {
+    invariant has_made(route, stops[..done])
+    invariant every earlier in stops[..done] { stops_at(route, earlier) }
+
     ride_to(edit route, network, stop)
     mark_stop(edit route)
   }
@@ -68,7 +97,12 @@ pub fn plan(
   route
 }
 
-pub fn mark_stop(edit route: List<Visit>) { route[route.size - 1].is_stop = true }
+pub fn mark_stop(edit route: List<Visit>) {
+  claim stops_of(route)
+    == stops_of(old route) + if end_of(old route).is_stop { [] } else { [end_of(route).junction] }
+
+  route[route.size - 1].is_stop = true
+}
 
 // Extends the route to the goal, by the shortest way that the obstacles allow.
 pub fn ride_to(
@@ -81,6 +115,9 @@ pub fn ride_to(
   claim is_true_to_map(network, route)
   claim if succeeds { end_of(route).junction == goal }
   claim route.size >= old route.size and every i, visit in old route { route[i] == visit }
+  claim stops_of(route) == stops_of(old route)
+  claim if end_of(old route).junction == goal { route.size == old route.size }
+  claim if route.size > old route.size { not end_of(route).is_stop }
   claim if obstacles.closed is some(closed) and avoids(network, old route, closed) {
     avoids(network, route, closed)
   }
