@@ -1,6 +1,8 @@
 // Finds the way around a closed crossing.
 import ./network { CrossingId, JunctionId, Network }
-import ./route { Visit, avoids, crosses, end_of, is_true_to_map }
+import ./route {
+  Visit, avoids, crosses, end_of, has_made, is_true_to_map, stops_of, without_repeats,
+}
 import ./search { Obstacles }
 
 // `leaves_at` and `rejoins_at` are positions in the usual route.
@@ -28,6 +30,33 @@ pub spec fn gets_around(
     and every i in detour.rejoins_at + 1..usual.size { not crosses(network, usual[i], crossing) }
 }
 
+// Each stop that's still ahead at the turn-off is either named as skipped, or made in its turn, on
+// the detour or after it. The rider makes no other stop.
+pub spec fn accounts_for_stops(usual: [Visit], detour: Detour) -> Bool {
+  if not (detour.leaves_at < usual.size and detour.rejoins_at < usual.size) { return false }
+
+  ahead = stops_of(usual[detour.leaves_at + 1..])
+  made = stops_of(detour.route) + stops_of(usual[detour.rejoins_at + 1..])
+  any kept: List<JunctionId> {
+    is_split(ahead, kept, detour.skipped_stops) and made == without_repeats(kept)
+  }
+}
+
+// Whether dealing out the stops, each to one of two piles, can give these piles.
+spec fn is_split(stops: [JunctionId], kept: [JunctionId], skipped: [JunctionId]) -> Bool {
+  // No stop is lost.
+  claim if result {
+    every stop in stops { kept.has(stop) or skipped.has(stop) }
+  }
+
+  claim if result { stops.size == kept.size + skipped.size }
+
+  last = stops.last() else return kept.size == 0 and skipped.size == 0
+  earlier = stops[..stops.size - 1]
+  (kept.last() == last and is_split(earlier, kept[..kept.size - 1], skipped))
+    or (skipped.last() == last and is_split(earlier, kept, skipped[..skipped.size - 1]))
+}
+
 // Plans for the closure of `crossing`, which leads to `usual[far_side]`. Returns none if there's no
 // other way to the end of the ride.
 pub fn find(network: Network, usual: [Visit], far_side: Size, crossing: CrossingId) -> Detour? {
@@ -37,31 +66,60 @@ pub fn find(network: Network, usual: [Visit], far_side: Size, crossing: Crossing
       and detour.leaves_at < far_side <= detour.rejoins_at
   }
 
+  claim if result is some(detour) { accounts_for_stops(usual, detour) }
+
   closure = Obstacles { closed: crossing }
   end = end_of(usual).junction
   earliest = try earliest_turn_off(network, usual, far_side, closure)
 
-  // The stops are kept in order, as long as the rider can get to each, and from there to the end.
-  var kept = List<JunctionId>(), skipped_stops = List<JunctionId>()
-  for stop in usual[earliest + 1..].filter(visit => visit.is_stop) {
-    previous = kept.last() else usual[earliest].junction
-    if can_reach(network, previous, stop.junction, closure)
-        and can_reach(network, stop.junction, end, closure) {
-      kept.push(stop.junction)
-    } else {
-      skipped_stops.push(stop.junction)
-    }
+  ahead = usual[earliest + 1..].filter(visit => visit.is_stop).map(visit => visit.junction)
+  (kept, skipped_stops) = sort_out_stops(network, usual[earliest].junction, ahead, end, closure)
+
+  // A stop between here and the crossing would strand the rider, so the turn-off comes before it.
+  stretch = usual[earliest + 1..far_side]
+  last_chance = earliest + (stretch.find_where(visit => visit.is_stop) else stretch.size)
+  approach = usual[earliest..last_chance + 1].map(visit => visit.junction)
+  leaves_at = earliest + last_useful(network, approach, kept.first() else end, crossing)
+  prove stops_of(usual[leaves_at + 1..]) == ahead by {
+    prove usual[earliest + 1..] == usual[earliest + 1..leaves_at + 1] + usual[leaves_at + 1..]
+    prove stops_of(usual[earliest + 1..leaves_at + 1]).size == 0
   }
 
-  approach = usual[earliest..far_side].map(visit => visit.junction)
-  leaves_at = earliest + last_useful(network, approach, kept.first() else end, crossing)
   turn_off = Visit { junction: usual[leaves_at].junction, meters: usual[leaves_at].meters }
   var around = ride_around(network, turn_off, kept, end, crossing, approach) catch _ {
     panic("each of these stops was found to be within reach")
   }
 
   rejoins_at = trim_shared_ending(edit around, usual, far_side)
+  prove is_true_to_map(network, around) and avoids(network, around, crossing)
+  prove every i in rejoins_at + 1..usual.size { not crosses(network, usual[i], crossing) }
   Detour { leaves_at, rejoins_at, route: around, skipped_stops }
+}
+
+// Returns the stops to keep and those to skip. They're kept in order, as long as the rider can get
+// to each, and from there to the end.
+fn sort_out_stops(
+  network: Network,
+  start: JunctionId,
+  stops: [JunctionId],
+  end: JunctionId,
+  closure: Obstacles,
+) -> (List<JunctionId>, List<JunctionId>) {
+  claim is_split(stops, result.0, result.1)
+
+  var kept = List<JunctionId>(), skipped = List<JunctionId>()
+  for done, stop in stops {
+    invariant is_split(stops[..done], kept, skipped)
+
+    previous = kept.last() else start
+    if can_reach(network, previous, stop, closure) and can_reach(network, stop, end, closure) {
+      kept.push(stop)
+    } else {
+      skipped.push(stop)
+    }
+  }
+
+  (kept, skipped)
 }
 
 fn can_reach(network: Network, from: JunctionId, to: JunctionId, obstacles: Obstacles) -> Bool {
@@ -119,18 +177,21 @@ fn ride_around(
   closed: CrossingId,
   approach: [JunctionId],
 ) -> List<Visit> {
-  proved require turn_off.link is none
+  proved require turn_off.link is none and not turn_off.is_stop
   claim if succeeds {
     is_true_to_map(network, result)
       and avoids(network, result, closed)
       and result[0].junction == turn_off.junction
       and result[0].meters == turn_off.meters
       and end_of(result).junction == end
+      and stops_of(result) == without_repeats(stops)
   }
 
   // Only the way to the first goal has to keep off the approach.
   var around: List<Visit> = [turn_off], barred = Set.of(approach)
-  for stop in stops {
+  for done, stop in stops {
+    invariant has_made(around, stops[..done])
+
     route.ride_to(edit around, network, stop, Obstacles { closed, barred })
     route.mark_stop(edit around)
     barred = Set()
@@ -142,8 +203,20 @@ fn ride_around(
 
 // Cuts the detour off where the usual route takes over, and returns that position in the latter.
 fn trim_shared_ending(edit around: List<Visit>, usual: [Visit], far_side: Size) -> Size {
+  proved require far_side < usual.size and around.size > 0
+  proved require end_of(around).junction == end_of(usual).junction
+  claim far_side <= result < usual.size
+  claim 0 < around.size <= old around.size and around == (old around)[..around.size]
+  claim end_of(around).junction == usual[result].junction
+  claim every i in result + 1..usual.size { (old around).any(visit => visit.link == usual[i].link) }
+  claim stops_of(around) + stops_of(usual[result + 1..]) == stops_of(old around)
+
   var rejoins_at: Size = usual.size - 1
   while around.size > 1 and rejoins_at > far_side {
+    invariant far_side <= rejoins_at < usual.size and around.size > 0
+    invariant end_of(around).junction == usual[rejoins_at].junction
+    invariant stops_of(around) + stops_of(usual[rejoins_at + 1..]) == stops_of(old around)
+
     last = end_of(around)
     is_shared = last.link == usual[rejoins_at].link
       and last.is_stop == usual[rejoins_at].is_stop

@@ -46,6 +46,8 @@ pub spec fn stops_of(route: [Visit]) -> [JunctionId] {
 
 // A junction that's listed twice in a row is one stop.
 pub spec fn without_repeats(stops: [JunctionId]) -> [JunctionId] {
+  claim every stop in stops { result.has(stop) }
+
   last = stops.last() else return []
   earlier = stops[..stops.size - 1]
   if earlier.last() == last { without_repeats(earlier) } else { without_repeats(earlier) + [last] }
