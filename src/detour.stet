@@ -64,6 +64,7 @@ pub fn find(network: Network, usual: [Visit], far_side: Size, crossing: Crossing
   claim if result is some(detour) {
     gets_around(network, usual, crossing, detour)
       and detour.leaves_at < far_side <= detour.rejoins_at
+      and every i in detour.leaves_at + 1..far_side { not crosses(network, usual[i], crossing) }
   }
 
   claim if result is some(detour) { accounts_for_stops(usual, detour) }
@@ -135,7 +136,11 @@ fn earliest_turn_off(
   far_side: Size,
   closure: Obstacles,
 ) -> Size? {
+  proved require far_side < usual.size
   claim if result is some(position) { position < far_side }
+  claim if result is some(position) and closure.closed is some(closed) {
+    every i in position + 1..far_side { not crosses(network, usual[i], closed) }
+  }
 
   for position in reverse 0..far_side {
     visit = usual[position]

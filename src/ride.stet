@@ -1,40 +1,82 @@
 // One ride of a commute: its usual route, and what to do at each crossing if that's closed.
-import ./detour { Detour, gets_around }
+import ./detour { Detour, accounts_for_stops, gets_around }
 import ./network { CrossingId, Network }
 import ./riders { Itinerary }
-import ./route { Visit, crosses, end_of, is_true_to_map, stops_at, stops_of, without_repeats }
+import ./route { Visit, crosses, is_true_to_map, stops_at, stops_of, without_repeats }
 
 // One trip over a crossing, whose first link leads to the position `far_side` of the usual route.
 pub data Passage { crossing: CrossingId, far_side: Size, detour: Detour? }
 
 pub data Ride { route: List<Visit>, passages: List<Passage> }
 
-// Every detour gets around its crossing, from a junction that comes before it.
-pub spec fn is_prepared(network: Network, usual: [Visit], passage: Passage) -> Bool {
-  passage.far_side < usual.size
-    and crosses(network, usual[passage.far_side], passage.crossing)
-    and if passage.detour is some(around) {
-      gets_around(network, usual, passage.crossing, around) and around.leaves_at < passage.far_side
+// All that a planned ride promises. It takes the route that the itinerary asks for, and each trip
+// over a crossing has one passage.
+pub spec fn is_planned(network: Network, itinerary: Itinerary, ride: Ride) -> Bool {
+  keeps_to(network, itinerary, ride.route)
+    and (every passage in ride.passages { is_prepared(network, ride.route, passage) })
+    and (every at in 0..ride.route.size { is_covered(network, ride.route, ride.passages, at) })
+    and every i in 1..ride.passages.size {
+      ride.passages[i - 1].far_side < ride.passages[i].far_side
     }
 }
 
-pub fn plan(network: Network, itinerary: Itinerary) -> Ride {
-  claim if succeeds {
-    is_true_to_map(network, result.route)
-      and result.route[0].junction == itinerary.start
-      and result.route[0].meters == 0
-      and end_of(result.route).junction == itinerary.end
-      and stops_of(result.route) == without_repeats(itinerary.stops)
-      and every stop in itinerary.stops { stops_at(result.route, stop) }
-  }
+spec fn keeps_to(network: Network, itinerary: Itinerary, usual: [Visit]) -> Bool {
+  is_true_to_map(network, usual)
+    and usual[0].junction == itinerary.start
+    and usual[0].meters == 0
+    and usual[0].link is none
+    and usual[usual.size - 1].junction == itinerary.end
+    and stops_of(usual) == without_repeats(itinerary.stops)
+    and every stop in itinerary.stops { stops_at(usual, stop) }
+}
 
-  claim if succeeds {
-    every passage in result.passages { is_prepared(network, result.route, passage) }
+// The passage is the start of a trip over its crossing. Its detour turns off before that trip and
+// after any earlier one, gets around the crossing, and loses no stop without saying so.
+pub spec fn is_prepared(network: Network, usual: [Visit], passage: Passage) -> Bool {
+  0 < passage.far_side < usual.size
+    and crosses(network, usual[passage.far_side], passage.crossing)
+    and not rides_on(network, usual[passage.far_side - 1], passage.crossing)
+    and if passage.detour is some(around) {
+      gets_around(network, usual, passage.crossing, around)
+        and accounts_for_stops(usual, around)
+        and around.leaves_at < passage.far_side <= around.rejoins_at
+        and every i in around.leaves_at + 1..passage.far_side {
+          not crosses(network, usual[i], passage.crossing)
+        }
+    }
+}
+
+// If the link that leads to `usual[at]` is on a crossing, it's part of one of the passages.
+pub spec fn is_covered(network: Network, usual: [Visit], passages: [Passage], at: Size) -> Bool {
+  visit = usual.get(at) else return false
+  id = visit.link else return true
+  link = network.links.get(id) else return false
+  crossing = link.crossing else return true
+  any passage in passages {
+    passage.crossing == crossing
+      and passage.far_side <= at
+      and every i in passage.far_side..at { rides_on(network, usual[i], crossing) }
   }
+}
+
+// The rider comes here over the crossing, and doesn't stop.
+spec fn rides_on(network: Network, visit: Visit, crossing: CrossingId) -> Bool {
+  crosses(network, visit, crossing) and not visit.is_stop
+}
+
+pub fn plan(network: Network, itinerary: Itinerary) -> Ride {
+  claim if succeeds { is_planned(network, itinerary, result) }
 
   usual = route.plan(network, itinerary.start, itinerary.stops, itinerary.end)
   var passages = List<Passage>()
   for far_side in 1..usual.size {
+    invariant every passage in passages {
+      passage.far_side < far_side and is_prepared(network, usual, passage)
+    }
+
+    invariant every i in 1..passages.size { passages[i - 1].far_side < passages[i].far_side }
+    invariant every at in 0..far_side { is_covered(network, usual, passages, at) }
+
     crossing = usual[far_side].crossing(network) else continue
 
     // A bridge with a junction halfway is crossed once, but a ferry to a stop and back is two

@@ -1,6 +1,7 @@
 import random
 import ./helpers { Corner, Sketch, Surface, corners, map_from, map_of, outline, shortest }
 import ./network { JunctionId, Link }
+import ./route { end_of }
 
 fn far_sides(links: [Str], stops: List<JunctionId> = []) -> List<Size> {
   plan(map_of(links), Itinerary { start: 1, stops, end: 9 }).passages
