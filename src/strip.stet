@@ -1,9 +1,13 @@
 // What each of a rider's strips says, before it's fitted to a width.
 import ./detour { Detour }
 import ./network { Network }
-import ./ride { Passage, Ride }
+import ./ride { Passage, Ride, is_prepared }
 import ./riders { Direction }
 import ./route { Visit, end_of, is_true_to_map }
+import ./strip_rules {
+  adds_up, alert_position, alert_text, describe, is_detour_strip, is_usual_strip, letter_for,
+  letter_of, shows, shows_visit, skip_text, with_detours,
+}
 
 pub type Style = title | plain | place | crossing | alert
 pub data Note { style: Style, text: Text }
@@ -29,36 +33,19 @@ pub data Strip {
   ending: List<Note>,
 }
 
-// The entries have the route's numbers and distances, and a place name wherever any other junction
-// on the map has the same number.
-pub spec fn shows(network: Network, route: [Visit], entries: [Entry]) -> Bool {
-  entries.size == route.size and every i, entry in entries { shows_visit(network, route[i], entry) }
-}
-
-spec fn shows_visit(network: Network, visit: Visit, entry: Entry) -> Bool {
-  junction = network.junctions.get(visit.junction) else return false
-  is_shared = any id, other in network.junctions {
-    id != visit.junction and other.number == junction.number
-  }
-
-  entry.number == junction.number
-    and entry.meters == visit.meters
-    and entry.is_stop == visit.is_stop
-    and (entry.place == junction.place or (entry.place is none and not is_shared))
-}
-
-pub spec fn adds_up(entries: [Entry]) -> Bool {
-  every i in 1..entries.size {
-    entries[i].leg is some(leg) and entries[i].meters == entries[i - 1].meters + leg
-  }
-}
-
 fn entries_of(network: Network, route: [Visit], alerts_at: fn(Size) -> List<Text>) -> List<Entry> {
   claim shows(network, route, result)
   claim if is_true_to_map(network, route) { adds_up(result) }
+  claim every at, entry in result { entry.alerts == alerts_at(at) }
 
   var entries = List<Entry>()
   for at, visit in route {
+    invariant entries.size == at
+    invariant every i, entry in entries { shows_visit(network, route[i], entry) }
+    invariant every i, entry in entries {
+      if i == 0 or i == route.size - 1 or entry.is_stop { entry.place is not none }
+    }
+
     junction = network.junctions[visit.junction]
     is_landmark = at == 0 or at == route.size - 1 or visit.is_stop
     entries.push(Entry {
@@ -89,8 +76,22 @@ pub fn for_ride(
   ride: Ride,
   letters_used: Size,
 ) -> List<Strip> {
+  proved require is_true_to_map(network, ride.route)
+  proved require every passage in ride.passages { is_prepared(network, ride.route, passage) }
+  claim describe(network, rider, direction, ride, letters_used, result)
+
   var lettered = List<(Passage, Text)>(), detours = List<Strip>()
-  for passage in ride.passages {
+  for done, passage in ride.passages {
+    invariant lettered.size == done and every i, (each, name) in lettered {
+      each == ride.passages[i] and name == letter_of(ride.passages, letters_used, i)
+    }
+
+    invariant detours.size == with_detours(ride.passages[..done]).size
+    invariant every i, each in with_detours(ride.passages[..done]) {
+      detours[i].label == letter_for(letters_used + i)
+        and is_detour_strip(network, rider, direction, ride.route, each, detours[i])
+    }
+
     name = letter(letters_used + detours.size)
     lettered.push((passage, name))
     if passage.detour is some(around) {
@@ -108,8 +109,21 @@ fn usual_strip(
   usual: [Visit],
   lettered: [(Passage, Text)],
 ) -> Strip {
-  claim shows(network, usual, result.entries)
-  claim if is_true_to_map(network, usual) { adds_up(result.entries) }
+  proved require is_true_to_map(network, usual)
+  claim is_usual_strip(network, rider, direction, usual, result)
+  claim every (passage, name) in lettered {
+    if result.entries.get(alert_position(passage)) is some(entry) {
+      any text in entry.alerts { text == alert_text(network, passage, name) }
+    }
+  }
+
+  claim every at, entry in result.entries {
+    every text in entry.alerts {
+      any (passage, name) in lettered {
+        at == alert_position(passage) and text == alert_text(network, passage, name)
+      }
+    }
+  }
 
   Strip {
     rider,
@@ -124,6 +138,9 @@ fn usual_strip(
 
 // What to say about a passage at this position of the usual route, if anything.
 fn alert(network: Network, passage: Passage, name: Str, at: Size) -> Text? {
+  claim (result is not none) == (at == alert_position(passage))
+  claim if result is some(text) { text == alert_text(network, passage, name) }
+
   crossing = network.crossings[passage.crossing].name
   match passage.detour {
     some(around) if around.leaves_at == at => "{crossing} closed? Take detour {name}"
@@ -141,8 +158,8 @@ fn detour_strip(
   around: Detour,
   name: Str,
 ) -> Strip {
-  claim shows(network, around.route, result.entries)
-  claim if is_true_to_map(network, around.route) { adds_up(result.entries) }
+  proved require passage.detour == around and is_true_to_map(network, around.route)
+  claim result.label == name and is_detour_strip(network, rider, direction, usual, passage, result)
 
   crossing = network.crossings[passage.crossing]
   var heading: List<Note> = [
@@ -176,6 +193,8 @@ fn detour_strip(
 
 // A, B and so on to Z, and then AA, AB and so on.
 fn letter(index: Size) -> Text {
+  claim result == letter_for(index)
+
   last = "{Char(u8(65 + index % 26))}"
   if index < 26 { last } else { letter(index / 26 - 1) + last }
 }
