@@ -47,6 +47,13 @@ pub type Network {
   claim every number, owner in @by_number {
     if owner is :only(id) { id < @junctions.size and @junctions[id].number == number }
   }
+  claim every junction in @junctions { junction.key == unicode.name_key(junction.place) }
+  claim every id, crossing in @crossings {
+    @crossings_by_name.get(unicode.name_key(crossing.name)) == id
+  }
+  claim every key, id in @crossings_by_name {
+    id < @crossings.size and unicode.name_key(@crossings[id].name) == key
+  }
 
 pub type LookupError = unknown | ambiguous
 pub type EditError = same_junction_twice | other_kind_of_crossing
@@ -66,6 +73,14 @@ pub fn Network.add_junction(edit self, number: Int, place: Str) {
 
 // Returns the crossing with this name, which is added if it's new.
 pub fn Network.add_crossing(edit self, kind: CrossingKind, name: Str) -> CrossingId {
+  claim if succeeds {
+    result < @crossings.size
+      and @crossings[result].kind == kind
+      and unicode.name_key(@crossings[result].name) == unicode.name_key(name)
+  }
+
+  claim (old @crossings).is_prefix_of(@crossings)
+
   id = @crossings_by_name.get_or_insert(unicode.name_key(name), @crossings.size)
   if id == @crossings.size { @crossings.push(Crossing { kind, name }) }
   if @crossings[id].kind != kind { fail EditError.other_kind_of_crossing }
@@ -121,6 +136,14 @@ pub proof fn names_differ(network: Network, a: JunctionId, b: JunctionId) {
   require a < b < network.junctions.size
   claim network.junctions[a].number != network.junctions[b].number
     or network.junctions[a].key != network.junctions[b].key
+  claim network.junctions[a].number != network.junctions[b].number
+    or network.junctions[a].place != network.junctions[b].place
+}
+
+// A name on a strip means one crossing, so all the links that have it close together.
+pub proof fn crossing_names_differ(network: Network, a: CrossingId, b: CrossingId) {
+  require a < network.crossings.size, b < network.crossings.size, a != b
+  claim network.crossings[a].name != network.crossings[b].name
 }
 
 pub Junction is Shown {
