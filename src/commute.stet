@@ -1,4 +1,5 @@
 // Makes all the strips for one rider: to work, home again, and the detours for both.
+import ./harm { rider_is_warned, warns_in_time }
 import ./network { Network }
 import ./ride { Ride, is_planned }
 import ./riders { Direction, Itinerary, Rider, is_asked_for }
@@ -46,11 +47,39 @@ pub fn plan(network: Network, rider: Rider) -> Commute {
     }
   }
 
+  claim if succeeds {
+    every usual in result.strips {
+      if usual.label == "work" or usual.label == "home" {
+        warns_in_time(network, usual, result.strips)
+      }
+    }
+  }
+
   to_work = plan_ride(network, rider, :to_work)
   to_home = plan_ride(network, rider, :to_home)
   there = strip.for_ride(network, rider.name, :to_work, to_work, 0)
   back = strip.for_ride(network, rider.name, :to_home, to_home, there.size - 1)
   prove describe_both(network, rider, to_work, to_home, there + back)
+  proof rider_is_warned(
+    network,
+    rider.name,
+    :to_work,
+    rider.itinerary(:to_work),
+    to_work,
+    0,
+    there,
+    there + back,
+  )
+  proof rider_is_warned(
+    network,
+    rider.name,
+    :to_home,
+    rider.itinerary(:to_home),
+    to_home,
+    there.size - 1,
+    back,
+    there + back,
+  )
 
   Commute {
     strips: there + back,

@@ -185,13 +185,15 @@ spec fn shows_link(network: Network, visit: Visit, entry: Entry) -> Bool {
   id = visit.link else return entry.leg is none and entry.crossing is none
   link = network.links.get(id) else return false
   entry.leg == Int(link.meters) and match link.crossing {
-    some(crossing) => entry.crossing is some(mark) and mark == full_name(network, crossing)
+    some(crossing) => crossing < network.crossings.size
+      and entry.crossing is some(mark)
+      and mark == full_name(network, crossing)
     none => entry.crossing is none
   }
 }
 
 // As in "ferry Hempont".
-spec fn full_name(network: Network, id: CrossingId) -> [u8] {
+pub spec fn full_name(network: Network, id: CrossingId) -> [u8] {
   crossing = network.crossings.get(id) else return []
   match crossing.kind {
     :ferry => "ferry {crossing.name}"

@@ -1,0 +1,95 @@
+// What mustn't happen to a rider who has only the strips to go by: coming to a closed ferry or
+// bridge unwarned, or taking its detour and ending up at that same crossing. Only claims use this.
+import ./network { CrossingId, Network, crossing_names_differ }
+import ./ride { Ride, is_planned }
+import ./riders { Direction, Itinerary }
+import ./route { Visit, avoids }
+import ./strip { Entry, Strip }
+import ./strip_rules { alert_position, describe, full_name, letter_of, shows, with_detours }
+
+// Every crossing that's marked on `usual` has an alert at an earlier junction.
+pub spec fn warns_in_time(network: Network, usual: Strip, strips: [Strip]) -> Bool {
+  every at, entry in usual.entries {
+    if entry.crossing is some(mark) {
+      any earlier in 0..at { warns_of(network, usual.entries[earlier], mark, strips) }
+    }
+  }
+}
+
+// An alert here says that the crossing has no detour, or gives the letter of a way around it.
+spec fn warns_of(network: Network, here: Entry, mark: [u8], strips: [Strip]) -> Bool {
+  any id, crossing in network.crossings {
+    full_name(network, id) == mark and any text in here.alerts {
+      text == "No detour if {crossing.name} is closed" or any other in strips {
+        text == "{crossing.name} closed? Take detour {other.label}"
+          and leads_around(other, here, mark)
+      }
+    }
+  }
+}
+
+// The strip starts at this junction and this distance, and never has the mark.
+spec fn leads_around(detour: Strip, here: Entry, mark: [u8]) -> Bool {
+  first = detour.entries.first() else return false
+  first.number == here.number and first.meters == here.meters and lacks(detour.entries, mark)
+}
+
+spec fn lacks(entries: [Entry], mark: [u8]) -> Bool {
+  every entry in entries {
+    if entry.crossing is some(other) { other != mark }
+  }
+}
+
+// `own` are the strips of one ride, and `all` are those of both.
+pub proof fn rider_is_warned(
+  network: Network,
+  rider: Str,
+  direction: Direction,
+  itinerary: Itinerary,
+  planned: Ride,
+  letters_used: Int,
+  own: [Strip],
+  all: [Strip],
+) {
+  require is_planned(network, itinerary, planned)
+  require describe(network, rider, direction, planned, letters_used, own)
+  require every each in own { all.has(each) }
+  claim warns_in_time(network, own[0], all)
+
+  prove every i, passage in planned.passages {
+    warns_of(
+      network,
+      own[0].entries[alert_position(passage)],
+      full_name(network, passage.crossing),
+      all,
+    )
+  } by {
+    if passage.detour is some(around) {
+      // The detour's strip comes after one for each earlier detour.
+      spec earlier = with_detours(planned.passages[..i]).size
+      prove with_detours(planned.passages)
+        == with_detours(planned.passages[..i]) + [passage] + with_detours(planned.passages[i + 1..])
+      prove with_detours(planned.passages).get(earlier) == passage
+      spec lettered = own[earlier + 1]
+      prove lettered.label == letter_of(planned.passages, letters_used, i)
+      mark_is_absent(network, around.route, lettered.entries, passage.crossing)
+      prove leads_around(
+        lettered,
+        own[0].entries[around.leaves_at],
+        full_name(network, passage.crossing),
+      )
+    }
+  }
+}
+
+proof fn mark_is_absent(network: Network, route: [Visit], entries: [Entry], closed: CrossingId) {
+  require shows(network, route, entries), avoids(network, route, closed)
+  require closed < network.crossings.size
+  claim lacks(entries, full_name(network, closed))
+
+  prove every other in 0..network.crossings.size {
+    if other != closed { full_name(network, other) != full_name(network, closed) }
+  } by {
+    crossing_names_differ(network, other, closed)
+  }
+}
