@@ -1,7 +1,11 @@
 // Fits a strip to a handlebar: it wraps the text, and cuts the rows into panels between folds. The
 // text and the printed page share this layout, in which a row is a whole number of lines.
 import unicode
-import ./strip { Entry, Strip, Style }
+import ./layout_rules {
+  all_ink, carry, entry_wording, ink, notes_wording, numbers_wording, reading, strip_wording,
+  words_have_all_ink, wording,
+}
+import ./strip { Entry, Note, Strip, Style }
 
 // In millimeters. The smallest sizes hold a junction and its name, and the largest fit on a page.
 pub type Width = Int where 32 <= it <= 190
@@ -28,28 +32,78 @@ pub fn Row.height(self) -> Int {
 pub data Panel { caption: Text, rows: List<Row> }
 
 pub fn panels(strip: Strip, format: Format) -> List<Panel> {
+  claim carry(result, strip)
+  claim every panel in result { panel.rows.sum(row => row.height()) <= format.lines() }
+
   columns = format.columns()
-  var blocks: List<List<Row>> = [
-    strip.heading.flat_map(note => wrap(note.style, note.text, columns)),
-  ]
-  for entry in strip.entries { blocks.push(entry_rows(entry, columns)) }
+  folded = fold(blocks_of(strip, columns), format.lines())
+  captioned = List.filled_by(folded.size, index => {
+    Panel { caption: caption(strip, index, folded.size, columns), rows: folded[index] }
+  })
+
+  proof flat_map_same(captioned, panel => panel.rows, folded, rows => rows)
+  captioned
+}
+
+fn caption(strip: Strip, index: Int, count: Int, columns: Int) -> Text {
+  position = " {strip.label} {index + 1}/{count}"
+  name = unicode.truncate(strip.rider, columns - position.size)
+  unicode.truncate_start(name + position, columns)
+}
+
+// The strip's rows, in the groups that a fold shouldn't split.
+fn blocks_of(strip: Strip, columns: Int) -> List<List<Row>> {
+  claim reading(result.flat_map(rows => rows)) == strip_wording(strip)
+
+  var blocks = List<List<Row>>(), block = note_rows(strip.heading, columns)
+  for done, entry in strip.entries {
+    invariant reading(blocks.flat_map(rows => rows)) + reading(block)
+      == notes_wording(strip.heading) + strip.entries[..done].flat_map(each => entry_wording(each))
+
+    blocks.push(replace(edit block, entry_rows(entry, columns)))
+  }
 
   // The ending stays with the last junction.
-  blocks[blocks.size - 1].append(
-    strip.ending.flat_map(note => wrap(note.style, note.text, columns))
-  )
+  block.append(note_rows(strip.ending, columns))
+  blocks.push(block)
+  blocks
+}
 
-  folded = fold(blocks, format.lines())
-  List.filled_by(folded.size, index => {
-    position = " {strip.label} {index + 1}/{folded.size}"
-    name = unicode.truncate(strip.rider, columns - position.size)
-    Panel { caption: unicode.truncate_start(name + position, columns), rows: folded[index] }
-  })
+fn note_rows(notes: [Note], columns: Int) -> List<Row> {
+  claim reading(result) == notes_wording(notes)
+
+  var rows = List<Row>()
+  for done, note in notes {
+    invariant reading(rows) == notes_wording(notes[..done])
+
+    rows.append(wrap(note.style, note.text, columns))
+  }
+
+  rows
 }
 
 fn entry_rows(entry: Entry, columns: Int) -> List<Row> {
+  claim reading(result) == entry_wording(entry)
+
   var rows = List<Row>()
   if entry.crossing is some(crossing) { rows.append(wrap(:crossing, crossing, columns)) }
+  rows.append(number_rows(entry, columns))
+  if entry.place is some(place) { rows.append(wrap(:place, place, columns)) }
+  if entry.is_stop { rows.append(wrap(:title, "* Stop here", columns)) }
+
+  spec before_alerts = reading(rows)
+  for done, alert in entry.alerts {
+    invariant reading(rows)
+      == before_alerts + entry.alerts[..done].flat_map(each => wording(:alert, each))
+
+    rows.append(wrap(:alert, alert, columns))
+  }
+
+  rows
+}
+
+fn number_rows(entry: Entry, columns: Int) -> List<Row> {
+  claim reading(result) == numbers_wording(entry)
 
   number = "{entry.number}"
   leg = entry.leg.map(meters => "+{meters} m") else ""
@@ -57,48 +111,70 @@ fn entry_rows(entry: Entry, columns: Int) -> List<Row> {
 
   // A junction's number is printed at up to twice the size of the rest.
   if 2 * number.size + 2 + max(leg.size, distance.size) <= columns {
-    rows.push(:junction(number, leg, distance))
-  } else {
-    for text in [leg, "({number})", distance] { rows.append(wrap(:title, text, columns)) }
+    return [:junction(number, leg, distance)]
   }
 
-  if entry.place is some(place) { rows.append(wrap(:place, place, columns)) }
-  if entry.is_stop { rows.append(wrap(:title, "* Stop here", columns)) }
-  for alert in entry.alerts { rows.append(wrap(:alert, alert, columns)) }
-  rows
+  prove ink("({number})") == "(" + ink(number) + ")"
+  prove every text: Text { wording(:title, text) == ink(text) }
+  wrap(:title, leg, columns) + wrap(:title, "({number})", columns) + wrap(:title, distance, columns)
 }
 
 // Nothing is cut off, since the end of a place name may be all that tells two junctions apart.
 fn wrap(style: Style, text: Str, columns: Int) -> List<Row> {
+  claim reading(result) == wording(style, text)
+
   marker = match style {
     :crossing => "~ "
     :alert => "! "
     :title | :plain | :place => ""
   }
 
-  room = columns - marker.size
+  lines = break_lines(text, columns - marker.size)
+  indent = " ".repeat(marker.size)
+  prove ink(indent).size == 0
+
+  var rows = List<Row>()
+  for at, line in lines {
+    invariant reading(rows) == (if at == 0 { [] } else { ink(marker) }) + all_ink(lines[..at])
+
+    rows.push(:words(style, "{if at == 0 { marker } else { indent }}{line}"))
+  }
+
+  rows
+}
+
+fn break_lines(text: Str, room: Int) -> List<Text> {
+  claim all_ink(result) == ink(text)
+  claim if ink(text).size == 0 { result.size == 0 }
+
   var lines = List<Text>()
-  for word in words_with_units(text) {
-    if edit lines.last() is some(line) and unicode.display_width("{line} {word}") <= room {
-      line.add(" {word}")
+  words = words_with_units(text)
+  for done, word in words {
+    invariant all_ink(lines) == all_ink(words[..done])
+
+    prove all_ink(words[..done + 1]) == all_ink(words[..done]) + ink(word)
+    if lines.last() is some(line) and unicode.display_width("{line} {word}") <= room {
+      add_to_last(edit lines, word)
     } else {
       lines.append(split_word(word, room))
     }
   }
 
-  indent = " ".repeat(marker.size)
-  List.filled_by(
-    lines.size,
-    at => :words(style, "{if at == 0 { marker } else { indent }}{lines[at]}"),
-  )
+  lines
 }
 
 // Splits at spaces, but keeps a distance such as "1200 m" in one piece.
 fn words_with_units(text: Str) -> List<Text> {
+  claim all_ink(result) == ink(text)
+  claim if ink(text).size == 0 { result.size == 0 }
+
+  proof words_have_all_ink(text)
   var words = List<Text>()
   for word in text.words() {
-    if word == "m" and edit words.last() is some(number) {
-      number.add(" m")
+    invariant all_ink(words) + _rest.remaining().flat_map(each => ink(each)) == ink(text)
+
+    if word == "m" and not words.is_empty() {
+      add_to_last(edit words, word)
     } else {
       words.push(word)
     }
@@ -107,17 +183,42 @@ fn words_with_units(text: Str) -> List<Text> {
   words
 }
 
+fn add_to_last(edit texts: List<Text>, word: Str) {
+  claim all_ink(texts) == all_ink(old texts) + ink(word)
+
+  spec last = texts.size - 1
+  texts[texts.size - 1].add(" {word}")
+  prove ink(texts[last]) == ink((old texts)[last]) + ink(word)
+  prove texts == (old texts)[..last] + [texts[last]]
+  prove old texts == (old texts)[..last] + [(old texts)[last]]
+}
+
 fn split_word(word: Str, room: Int) -> List<Text> {
-  var pieces = List<Text>()
-  for letter in unicode.graphemes(word) {
-    if edit pieces.last() is some(piece) and unicode.display_width(piece + letter) <= room {
-      piece.add(letter)
-    } else {
-      pieces.push(letter)
-    }
+  claim all_ink(result) == ink(word)
+  claim if word.size == 0 { result.size == 0 }
+
+  var pieces = List<Text>(), start = 0
+  while start < word.size {
+    invariant 0 <= start <= word.size and all_ink(pieces) == ink(word.bytes[..start])
+
+    end = start + size_that_fits(word[start..], room)
+    pieces.push(word[start..end])
+    prove word.bytes[..end] == word.bytes[..start] + word.bytes[start..end]
+    start = end
   }
 
   pieces
+}
+
+// The size in bytes of as many of the first letters as there's room for, and at least one.
+fn size_that_fits(word: Str, room: Int) -> Size {
+  var size: Size = 0
+  for letter in unicode.graphemes(word) {
+    if size > 0 and unicode.display_width(word[..size + letter.size]) > room { break }
+    size += letter.size
+  }
+
+  size
 }
 
 // Fills each panel with at most `lines` lines. A block is only split by a fold if it's too long for
