@@ -210,12 +210,19 @@ fn split_word(word: Str, room: Int) -> List<Text> {
   pieces
 }
 
-// The size in bytes of as many of the first letters as there's room for, and at least one.
+// The size in bytes of as many of the first letters as there's room for. A letter is only split
+// from its accents if it's too wide for a line of its own.
 fn size_that_fits(word: Str, room: Int) -> Size {
   var size: Size = 0
   for letter in unicode.graphemes(word) {
-    if size > 0 and unicode.display_width(word[..size + letter.size]) > room { break }
+    if unicode.display_width(word[..size + letter.size]) > room { break }
     size += letter.size
+  }
+
+  if size > 0 { return size }
+  for c in word.chars {
+    if size > 0 and unicode.display_width(word[..size + c.utf8_size()]) > room { break }
+    size += c.utf8_size()
   }
 
   size

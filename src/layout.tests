@@ -20,14 +20,18 @@ test "splits a long word, but not a letter from its accent" {
   expect wrapped("Su\u{301}dwest", 2) == ["Su\u{301}", "dw", "es", "t"]
 }
 
+// Unicode counts any run of Korean initials as one letter.
+test "splits a letter that's wider than the strip" {
+  initial = "\u{1100}"
+  expect wrapped("a{initial.repeat(9)}b", 15) == ["a", initial.repeat(7), "{initial.repeat(2)}b"]
+}
+
 test "wrapping loses nothing and stays within the width" (words: List<Text>, width: Width) {
   text = words.join(" ")
   columns = Format { width }.columns()
   lines = wrapped(text, columns)
   expect lines.join("").replace(" ", "") == text.words().list().join("")
-  expect lines.all(
-    line => unicode.display_width(line) <= columns or unicode.grapheme_count(line) == 1
-  )
+  expect lines.all(line => unicode.display_width(line) <= columns)
 }
 
 test "a fold doesn't come between a junction and its name" {
