@@ -4,10 +4,11 @@
 import cli
 import io
 import system
-import ./commute
+import ./commute { is_commute }
 import ./html_strips
 import ./layout { Format, PanelLength, Width }
 import ./map_file
+import ./network { Network }
 import ./riders { Rider }
 import ./statements { Mistake }
 import ./strip { Strip }
@@ -64,6 +65,11 @@ fn refuse_to_overwrite(page: Path, inputs: [Path]) {
 
 // No names means everyone.
 fn choose(everyone: [Rider], names: [Text]) -> List<Rider> {
+  claim if succeeds and names.is_empty() { result == everyone }
+  claim if succeeds {
+    every rider in result { everyone.has(rider) }
+  }
+
   for name in names {
     if not everyone.any(rider => rider.is_named(name)) {
       fail Failure { trouble: :bad_command, message: "there's no rider named {name}" }
@@ -73,7 +79,50 @@ fn choose(everyone: [Rider], names: [Text]) -> List<Rider> {
   everyone.filter(rider => names.is_empty() or names.any(name => rider.is_named(name)))
 }
 
+// The strips are those of each rider's commute in turn, and no others.
+spec fn are_commutes(network: Network, chosen: [Rider], strips: [Strip]) -> Bool {
+  any each: List<List<Strip>> {
+    each.size == chosen.size
+      and strips == each.flat_map(own => own)
+      and every i, rider in chosen { is_commute(network, rider, each[i]) }
+  }
+}
+
+// The strips were planned on the map that was read, for the chosen riders of those that were read.
+spec fn were_planned(options: Options, strips: [Strip]) -> Bool {
+  any map_file.read(_) returned network {
+    any riders.read(_, _) returned everyone {
+      any choose(among, names) returned chosen {
+        among == everyone and names == options.rider and are_commutes(network, chosen, strips)
+      }
+    }
+  }
+}
+
+fn plan_all(network: Network, chosen: [Rider]) -> List<Strip> {
+  claim if succeeds { are_commutes(network, chosen, result) }
+
+  var commutes = List<List<Strip>>()
+  for done, rider in chosen {
+    invariant commutes.size == done
+      and every i in 0..done { is_commute(network, chosen[i], commutes[i]) }
+
+    planned = commute.plan(network, rider) catch e {
+      fail Failure { trouble: :bad_input, message: e.message }
+    }
+
+    for warning in planned.warnings { io.print_error("strips: warning: {warning}") }
+    commutes.push(planned.strips)
+  }
+
+  commutes.flatten()
+}
+
 fn run(options: Options) {
+  claim before text_strips.draw(strips, _) { were_planned(options, strips) }
+  claim before html_strips.draw(strips, _) { were_planned(options, strips) }
+  claim if succeeds { io.save_or_print returned _ }
+
   map_path = options.map.path()
   riders_path = options.riders.path()
   page_path = options.html?.path()
@@ -88,16 +137,7 @@ fn run(options: Options) {
     fail Failure { trouble: :bad_input, message: "{riders_path}: there are no riders" }
   }
 
-  var strips = List<Strip>()
-  for rider in choose(everyone, options.rider) {
-    planned = commute.plan(network, rider) catch e {
-      fail Failure { trouble: :bad_input, message: e.message }
-    }
-
-    for warning in planned.warnings { io.print_error("strips: warning: {warning}") }
-    strips.append(planned.strips)
-  }
-
+  strips = plan_all(network, choose(everyone, options.rider))
   format = Format { width: options.width, panel_length: options.panel_length }
   write(strips, format, page_path) catch e {
     fail Failure { trouble: :lost_output, message: "couldn't write the strips: {e.unquoted()}" }
