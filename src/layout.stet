@@ -109,8 +109,9 @@ fn number_rows(entry: Entry, columns: Int) -> List<Row> {
   leg = entry.leg.map(meters => "+{meters} m") else ""
   distance = "{entry.meters} m"
 
-  // A junction's number is printed at up to twice the size of the rest.
-  if 2 * number.size + 2 + max(leg.size, distance.size) <= columns {
+  // A junction's number is printed at up to twice the size of the rest, in a ring for two digits or
+  // more.
+  if 2 * max(number.size, 2) + 2 + max(leg.size, distance.size) <= columns {
     return [:junction(number, leg, distance)]
   }
 

@@ -52,6 +52,12 @@ test "numbers that are too wide for one row get a line each" {
     == [:words(:title, "+5 m"), :words(:title, "(12)"), :words(:title, "12345678 m")]
 }
 
+test "a number of one digit needs as much room for its ring as one of two" {
+  expect entry_rows(entry(7, 1_234_567), 15) == [:junction("7", "+5 m", "1234567 m")]
+  expect entry_rows(entry(7, 123_456_789), 15)
+    == [:words(:title, "+5 m"), :words(:title, "(7)"), :words(:title, "123456789 m")]
+}
+
 test "a caption stays within the width even if there are thousands of panels" {
   folded =
     panels(strip_of(List.filled(40_000, entry(1, 5))), Format { width: 32, panel_length: 40 })
