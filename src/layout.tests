@@ -34,6 +34,12 @@ test "wrapping loses nothing and stays within the width" (words: List<Text>, wid
   expect lines.all(line => unicode.display_width(line) <= columns)
 }
 
+// The claims leave spaces out, but "Den Ilp" and "DenIlp" could be two places.
+test "words that fit on a line are neither split nor joined" (lengths: List<u8>, width: Width) {
+  text = lengths.map(length => "x".repeat(1 + length % 15)).join(" ")
+  expect wrapped(text, Format { width }.columns()).join(" ") == text
+}
+
 test "a fold doesn't come between a junction and its name" {
   folded = panels(strip_of(List.filled(5, entry(12, 5, "Zaandam"))), Format { panel_length: 40 })
   expect folded.map(panel => panel.rows.size) == [4, 4, 2]
