@@ -46,6 +46,28 @@ test "a crossing with no detour is a warning" with scenarios {
   })
 }
 
+test "each ride warns of its own crossings, and not of one that has a detour" with scenarios {
+  with_tool(() => {
+    write_file(
+      "map",
+      """
+        junction 1 A
+        junction 2 B
+        junction 3 C
+        link 1 -> 2: 5 m, ferry Pont
+        link 2 -> 1: 5 m, bridge Brug
+        link 2 <-> 3: 5 m, ferry Veer
+        link 2 <-> 3: 9 m
+        """,
+    )
+    write_file("riders", "rider Ann\nhome 1\nwork 3")
+    expect run_command("map riders").stderr.lines() == [
+      "strips: warning: Ann's ride to work has no detour if ferry Pont is closed",
+      "strips: warning: Ann's ride home has no detour if bridge Brug is closed",
+    ]
+  })
+}
+
 test "nothing is written if a rider can't get home" with scenarios {
   with_tool(() => {
     write_file("map", "junction 1 A\njunction 2 B\nlink 1 -> 2: 5 m")
