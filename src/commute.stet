@@ -59,6 +59,8 @@ pub fn plan(network: Network, rider: Rider) -> Commute {
   to_home = plan_ride(network, rider, :to_home)
   there = strip.for_ride(network, rider.name, :to_work, to_work, 0)
   back = strip.for_ride(network, rider.name, :to_home, to_home, there.size - 1)
+
+  // These are the two rides that is_commute asks for.
   prove describe_both(network, rider, to_work, to_home, there + back)
   proof rider_is_warned(
     network,

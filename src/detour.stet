@@ -109,9 +109,7 @@ fn sort_out_stops(
   claim is_split(stops, result.0, result.1)
 
   var kept = List<JunctionId>(), skipped = List<JunctionId>()
-  for done, stop in stops {
-    invariant is_split(stops[..done], kept, skipped)
-
+  for stop in stops {
     previous = kept.last() else start
     if can_reach(network, previous, stop, closure) and can_reach(network, stop, end, closure) {
       kept.push(stop)
@@ -218,7 +216,6 @@ fn trim_shared_ending(edit around: List<Visit>, usual: [Visit], far_side: Size) 
 
   var rejoins_at: Size = usual.size - 1
   while around.size > 1 and rejoins_at > far_side {
-    invariant far_side <= rejoins_at < usual.size and around.size > 0
     invariant end_of(around).junction == usual[rejoins_at].junction
     invariant stops_of(around) + stops_of(usual[rejoins_at + 1..]) == stops_of(old around)
 

@@ -87,6 +87,7 @@ proof fn mark_is_absent(network: Network, route: [Visit], entries: [Entry], clos
   require closed < network.crossings.size
   claim lacks(entries, full_name(network, closed))
 
+  // Any mark that's left is another crossing's, and that has another name.
   prove every other in 0..network.crossings.size {
     if other != closed { full_name(network, other) != full_name(network, closed) }
   } by {

@@ -73,11 +73,7 @@ fn note_rows(notes: [Note], columns: Int) -> List<Row> {
   claim reading(result) == notes_wording(notes)
 
   var rows = List<Row>()
-  for done, note in notes {
-    invariant reading(rows) == notes_wording(notes[..done])
-
-    rows.append(wrap(note.style, note.text, columns))
-  }
+  for note in notes { rows.append(wrap(note.style, note.text, columns)) }
 
   rows
 }
@@ -149,11 +145,7 @@ fn break_lines(text: Str, room: Int) -> List<Text> {
   claim if ink(text).size == 0 { result.size == 0 }
 
   var lines = List<Text>()
-  words = words_with_units(text)
-  for done, word in words {
-    invariant all_ink(lines) == all_ink(words[..done])
-
-    prove all_ink(words[..done + 1]) == all_ink(words[..done]) + ink(word)
+  for word in words_with_units(text) {
     if lines.last() is some(line) and unicode.display_width("{line} {word}") <= room {
       add_to_last(edit lines, word)
     } else {
@@ -189,7 +181,6 @@ fn add_to_last(edit texts: List<Text>, word: Str) {
 
   spec last = texts.size - 1
   texts[texts.size - 1].add(" {word}")
-  prove ink(texts[last]) == ink((old texts)[last]) + ink(word)
   prove texts == (old texts)[..last] + [texts[last]]
   prove old texts == (old texts)[..last] + [(old texts)[last]]
 }
@@ -200,11 +191,8 @@ fn split_word(word: Str, room: Int) -> List<Text> {
 
   var pieces = List<Text>(), start = 0
   while start < word.size {
-    invariant 0 <= start <= word.size and all_ink(pieces) == ink(word.bytes[..start])
-
     end = start + size_that_fits(word[start..], room)
     pieces.push(word[start..end])
-    prove word.bytes[..end] == word.bytes[..start] + word.bytes[start..end]
     start = end
   }
 

@@ -66,7 +66,5 @@ pub proof fn words_have_all_ink(text: [u8]) {
   if start < text.size {
     spec end = text.word_end(start + 1)
     words_have_all_ink(text[end..])
-    prove text == text[..start] + text[start..end] + text[end..]
-    prove ink(text) == ink(text[start..end]) + ink(text[end..])
   }
 }

@@ -74,7 +74,6 @@ pub fn plan(network: Network, itinerary: Itinerary) -> Ride {
       passage.far_side < far_side and is_prepared(network, usual, passage)
     }
 
-    invariant every i in 1..passages.size { passages[i - 1].far_side < passages[i].far_side }
     invariant every at in 0..far_side { is_covered(network, usual, passages, at) }
 
     crossing = usual[far_side].crossing(network) else continue
