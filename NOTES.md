@@ -10,8 +10,8 @@
 2. The distances on my strip add up exactly, to the meter.
 3. A detour never sends me over the crossing that it avoids, even after it has rejoined my usual ride.
 4. Two junctions with the same number are never mixed up, and my strip gives the place name of each.
-5. My ride starts and ends where I said and visits my stops, and so does my ride home.
-6. Every unreliable crossing on my ride has a detour that I'm told of in time, or my strip says that there's none.
+5. My ride starts and ends where I said and visits my stops in order, and so does my ride home. A detour makes each stop or says that it skips it.
+6. Every unreliable crossing on my ride has a detour that I'm told of in time, or my strip says that there's none. A letter names just one of my detours.
 7. Folding my strip loses nothing, and nothing runs off its edge.
 
 ## Other rules
@@ -23,7 +23,8 @@
 - A detour turns off before a stop only if the closure would strand the rider there. Its strip names each stop that it skips.
 - A detour's strip ends where the rest of the ride is the same as usual. Its running distance carries on from the turn-off, and it gives the usual strip's distance at which to rejoin, and the new total.
 - A rider's detours are lettered A, B, C and so on, through both rides.
-- A place name is also printed at each end of a strip and at each stop. It's wrapped, and never shortened.
+- A place name is also printed at each end of a strip and at each stop. It's wrapped, and never shortened. A word that's wider than the strip is split between letters, and a letter only if it's too wide by itself.
+- If a junction's number and distances don't fit side by side, they get a line each, and the page draws no ring.
 - A fold comes between junctions, unless one junction's lines are longer than a panel. A strip that's longer than a sheet comes in pieces, with tabs to glue.
 - 07 and 7 are the same junction number, which is printed as 7.
 - Names of places, crossings and riders are compared without regard to case or to the amount of space between words. They can't contain `#`, or control or invisible characters, and a place name can't contain `:` or `->`.

@@ -48,15 +48,25 @@ List the stops in order from home to work. The ride home takes them in reverse, 
 
 ## What's proved and what's tested
 
-These are proved for every map, of the rides that get planned and the list of junctions for each strip:
-- Consecutive junctions are joined by a link that's rideable in that direction, and the running distance grows by exactly that link's meters.
-- A ride starts and ends where it was asked to, and stops at each of its stops.
-- A detour starts on the usual ride before its crossing, and ends on it further along. Neither the detour nor the rest of the ride after it uses that crossing.
-- Looking up a junction never picks one of several that fit, and no two junctions have the same number and place name. A junction whose number is shared has its place name in the strip's list.
-- Folding keeps every row, in order, and puts no more lines in a panel than it holds.
+The proofs start from the map and the riders as they were read, and end at the rows of each strip's panels. They're about runs that succeed, so they don't say that a ride is found, or that the program never stops on a bug.
+
+These are proved for every map, rider and size:
+- The strips that are handed on to be drawn are, for each chosen rider, the ride from their home to their work, the ride back, and those rides' detours.
+- A ride makes just the rider's stops for that direction, in order, and last first on the way home.
+- Consecutive junctions on a strip are joined by a link that's rideable in that direction. The strip gives that link's meters, and the running distance grows by exactly that.
+- A ferry or bridge is marked, by its name, on each link that it carries and on no other.
+- Every trip over a crossing on a usual ride has an alert before it. That's either at the junction where its detour starts, with that detour's letter, or at the last junction before the crossing, to say that there's none. There are no other alerts, and no two of a rider's strips have the same letter.
+- A detour ends on the usual ride, beyond the start of its crossing. Neither the detour nor the rest of the ride after it uses that crossing. Its strip has the right distance at which to rejoin, and the right new total.
+- Each stop that's still ahead where a detour turns off is either made in its turn, or named on the detour's strip as skipped.
+- Looking up a junction never picks one of several that fit. No two junctions have the same number and place name, and no two crossings have the same name. A junction has its place name on a strip if its number is shared, if it's a stop, or if it's at either end.
+- Apart from spaces, the rows of a strip's panels say all that the strip does and nothing else, in order: each number, distance, whole place name, mark and alert. No panel gets more lines than the layout allows it.
+
+src/strip_rules.stet and src/layout_rules.stet have the exact wording that's proved. src/harm.stet states the rule about crossings again, from the strips alone.
 
 The rest is only tested:
-- That a route or a detour is found whenever there is one, is the shortest, visits stops in order, and turns off at the last useful junction. These are compared with a slow model on generated maps.
-- Reading the two files, choosing the stops for each direction, the notes about detours, wrapping, and drawing the text and the page. test/country.py reads back what's printed for 300 riders on a map of 10,000 junctions, and checks it against that map. The page hasn't been tried on a printer.
+- That a route or a detour is found whenever there is one and is the shortest, that a detour turns off at the last useful junction, and that it only skips a stop that's cut off. So it isn't proved that "No detour" is true. These are compared with a slow model on generated maps. If the search contradicts itself, a check at run time stops the program.
+- Reading the two files, choosing riders by `--rider`, the warnings and the exit codes.
+- Where lines break and folds fall, that a line fits the width and a panel's lines fit its length, the captions, and arranging strips on sheets.
+- Drawing the text and the page. src/readback.tests reads both back and measures each line, at generated sizes, with long names and with numbers that are shared and that aren't. test/country.py reads back what's printed for 300 riders on a map of 10,000 junctions, and checks it against that map. The page hasn't been tried on a printer.
 
 NOTES.md has the finer rules.
