@@ -74,3 +74,8 @@ test "a crossing has one kind" {
     message: "X can't be both a ferry and a bridge",
   }
 }
+
+test "a second crossing on a link isn't taken for more of the first one's name" {
+  expect complaint("link 34 -> 12 Zaandam: 900 m, ferry Pont, bridge Brug")
+    == "a link can only have one crossing, so put a junction between them"
+}
