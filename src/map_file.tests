@@ -79,3 +79,23 @@ test "a second crossing on a link isn't taken for more of the first one's name" 
   expect complaint("link 34 -> 12 Zaandam: 900 m, ferry Pont, bridge Brug")
     == "a link can only have one crossing, so put a junction between them"
 }
+
+const crossings: List<Text> = ["ferry Pont", "ferry Het Schouw", "bridge Cambridge Road bridge"]
+
+// The map has a link for each of the crossings, and then one that ends in `text`.
+fn read_with_crossing(text: Str) -> Network {
+  read(junctions + (crossings + [text]).map(end => "link 34 -> 12 Zaandam: 5 m, {end}\n").join(""))
+}
+
+test "a link closes with each crossing that its line names, or else the line is refused" {
+  separator = each(",", ", ", " ", "; ", " and ", "/", "+")
+  text = each(crossings) + each("", ",", ", weekdays only", separator + each(crossings))
+  network = read_with_crossing(text) catch e {
+    expect e.line == 7 and not crossings.has(text)
+    return
+  }
+
+  for id, crossing in crossings {
+    if text.contains(crossing) { expect network.links[3].crossing == id }
+  }
+}
