@@ -29,4 +29,5 @@
 - 07 and 7 are the same junction number, which is printed as 7.
 - Names of places, crossings and riders are compared without regard to case or to the amount of space between words. They can't contain `#`, or control or invisible characters, and a place name can't contain `:` or `->`.
 - A link joins two different junctions, and is from 1 to 4,294,967,295 whole meters long. Two junctions can have several links between them.
+- A link has at most one crossing. So a crossing's name can't contain a comma, or the word `ferry` or `bridge` in lower case except at its end.
 - `--html` replaces its file, but refuses to replace either input.

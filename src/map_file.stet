@@ -63,7 +63,23 @@ fn add_crossing(edit network: Network, statement: Statement, text: Str) -> Cross
   malformed = statement.mistake("expected 'ferry NAME' or 'bridge NAME' after the comma")
   (word, some(name)) = text.trim().cut(' ') else fail malformed
   kind = CrossingKind.from_name(word) else fail malformed
+
+  // With anything tacked on, a name would be another crossing's, and wouldn't close with this one.
+  if names_another_crossing(name) {
+    fail statement.mistake("a link can only have one crossing, so put a junction between them")
+  }
+
+  if name.has(',') {
+    fail statement.mistake("a crossing's name can't contain a comma")
+  }
+
   network.add_crossing(kind, name) catch _ {
     fail statement.mistake("{name} can't be both a ferry and a bridge")
   }
+}
+
+// Whether there's a "ferry NAME" or a "bridge NAME" inside the name.
+fn names_another_crossing(name: Str) -> Bool {
+  words = name.split_in(ascii_set(" ,;/+&"))
+  words[..words.size - 1].any(word => CrossingKind.from_name(word) is not none)
 }
