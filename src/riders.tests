@@ -45,3 +45,8 @@ test "a name from the command line is spaced like one from the file" {
   rider = read("rider Anneke  de Wit\nhome 1\nwork 2", map_of([]))[0]
   expect rider.is_named("anneke  de wit") and not rider.is_named("Anneke")
 }
+
+test "a comment ends at a line separator, such as a word processor's soft return" {
+  text = "rider Bram\nhome 1 # by the church\u{2028}stop 2\nwork 3"
+  expect read(text, map_of([]))[0].stops == [Stop { junction: 2 }]
+}
