@@ -26,6 +26,7 @@
 - A place name is also printed at each end of a strip and at each stop. It's wrapped, and never shortened. A word that's wider than the strip is split between letters, and a letter only if it's too wide by itself.
 - If a junction's number and distances don't fit side by side, they get a line each, and the page draws no ring.
 - A fold comes between junctions, unless one junction's lines are longer than a panel. A strip that's longer than a sheet comes in pieces, with tabs to glue.
+- A line of either file, and so a comment, ends at any of Unicode's line breaks, such as a lone CR or U+2028.
 - 07 and 7 are the same junction number, which is printed as 7.
 - Names of places, crossings and riders are compared without regard to case or to the amount of space between words. They can't contain `#`, or control or invisible characters, and a place name can't contain `:` or `->`.
 - A link joins two different junctions, and is from 1 to 4,294,967,295 whole meters long. Two junctions can have several links between them.

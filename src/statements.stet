@@ -13,7 +13,7 @@ pub fn Statement.mistake(self, message: Str) -> Mistake { Mistake { line: @line,
 // Leaves out comments and blank lines, and makes each run of whitespace one space.
 pub fn read(text: Str) -> List<Statement> {
   var statements = List<Statement>()
-  for index, whole_line in text.trim_prefix("\u{feff}").lines() {
+  for index, whole_line in with_plain_endings(text).trim_prefix("\u{feff}").lines() {
     line = index + 1
     tidy = unicode.words(whole_line.cut('#').0).join(" ")
     if tidy.is_empty() { continue }
@@ -28,6 +28,16 @@ pub fn read(text: Str) -> List<Statement> {
   }
 
   statements
+}
+
+// An editor may show any of these as a new line. CR LF has to come before CR.
+const line_endings: List<Text> = ["\r\n", "\r", "\u{b}", "\u{c}", "\u{85}", "\u{2028}", "\u{2029}"]
+
+fn with_plain_endings(text: Str) -> Text {
+  var plain: Text = text
+  for ending in line_endings { plain = plain.replace(ending, "\n") }
+
+  plain
 }
 
 // Splits "12 Zaandam" into its number and its place name, which may be missing.
