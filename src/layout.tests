@@ -47,6 +47,17 @@ test "a fold doesn't come between a junction and its name" {
     == ["Anneke … home 1/3", "Anneke … home 2/3", "Anneke … home 3/3"]
 }
 
+test "a long ending doesn't put a fold through the last junction" {
+  last = Entry { ..entry(2, 1350, "Noord"), crossing: "bridge Schellingwouderbrug" }
+  ending: List<Note> = [
+    Note { style: :title, text: "Rejoin the ride to work at 330 m" },
+    Note { style: :plain, text: "2250 m in all, 1020 m more" },
+  ]
+  detour = Strip { ..strip_of([entry(1, 0, "Zeeburg"), last]), ending }
+  expect panels(detour, Format { panel_length: 40 }).filter_map(panel => panel.rows.last())
+    == [:words(:place, "Zeeburg"), :words(:place, "Noord"), :words(:plain, "1020 m more")]
+}
+
 test "a name that's longer than a panel goes on over the fold" {
   folded = panels(strip_of([entry(12, 5, "x".repeat(17 * 10))]), Format { panel_length: 40 })
   expect folded.map(panel => panel.rows.size) == [7, 4]
