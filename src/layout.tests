@@ -58,6 +58,39 @@ test "a long ending doesn't put a fold through the last junction" {
     == [:words(:place, "Zeeburg"), :words(:place, "Noord"), :words(:plain, "1020 m more")]
 }
 
+type LineCount = Int where 1 <= it <= 9
+
+// Each line is filled with one digit, to show which part of the strip it belongs to.
+fn filler(digit: Int, lines: Int) -> Text { "{digit}".repeat(lines * Format {}.columns()) }
+
+fn panels_with(folded: [Panel], digits: [Int]) -> Int {
+  folded.count(panel => panel.rows.any(row => digits.any(digit => match row {
+    :junction(number, _, _) => number == "{digit}"
+    :words(_, text) => text == filler(digit, 1)
+  })))
+}
+
+test "a fold only goes through a part of a strip that's longer than a panel" (
+  heading: LineCount,
+  places: [LineCount; 3],
+  ending: LineCount,
+) {
+  format = Format { panel_length: each(40, 48, 60, 80) }
+  strip = Strip {
+    ..strip_of(List.filled_by(3, at => entry(at + 1, 5, filler(at + 1, places[at])))),
+    heading: [Note { style: :title, text: filler(0, heading) }],
+    ending: [Note { style: :title, text: filler(4, ending) }],
+  }
+
+  folded = panels(strip, format)
+  heights: List<Int> = [heading, 2 + places[0], 2 + places[1], 2 + places[2], ending]
+  for digit, height in heights {
+    if height <= format.lines() { expect panels_with(folded, [digit]) == 1 }
+  }
+
+  if heights[3] + heights[4] <= format.lines() { expect panels_with(folded, [3, 4]) == 1 }
+}
+
 test "a name that's longer than a panel goes on over the fold" {
   folded = panels(strip_of([entry(12, 5, "x".repeat(17 * 10))]), Format { panel_length: 40 })
   expect folded.map(panel => panel.rows.size) == [7, 4]
