@@ -36,7 +36,7 @@ pub fn panels(strip: Strip, format: Format) -> List<Panel> {
   claim every panel in result { panel.rows.sum(row => row.height()) <= format.lines() }
 
   columns = format.columns()
-  folded = fold(blocks_of(strip, columns), format.lines())
+  folded = fold(blocks_of(strip, columns, format.lines()), format.lines())
   captioned = List.filled_by(folded.size, index => {
     Panel { caption: caption(strip, index, folded.size, columns), rows: folded[index] }
   })
@@ -52,7 +52,7 @@ fn caption(strip: Strip, index: Int, count: Int, columns: Int) -> Text {
 }
 
 // The strip's rows, in the groups that a fold shouldn't split.
-fn blocks_of(strip: Strip, columns: Int) -> List<List<Row>> {
+fn blocks_of(strip: Strip, columns: Int, lines: Int) -> List<List<Row>> {
   claim reading(result.flat_map(rows => rows)) == strip_wording(strip)
 
   var blocks = List<List<Row>>(), block = note_rows(strip.heading, columns)
@@ -63,8 +63,10 @@ fn blocks_of(strip: Strip, columns: Int) -> List<List<Row>> {
     blocks.push(replace(edit block, entry_rows(entry, columns)))
   }
 
-  // The ending stays with the last junction.
-  block.append(note_rows(strip.ending, columns))
+  // The ending stays with the last junction, if there's room for both on a panel.
+  ending = note_rows(strip.ending, columns)
+  if (block + ending).sum(row => row.height()) > lines { blocks.push(replace(edit block, [])) }
+  block.append(ending)
   blocks.push(block)
   blocks
 }
