@@ -68,6 +68,26 @@ test "each ride warns of its own crossings, and not of one that has a detour" wi
   })
 }
 
+test "a warning about the ferry off an island doesn't deny the detour before it" with scenarios {
+  with_tool(() => {
+    write_file(
+      "map",
+      """
+        junction 1 A
+        junction 2 B
+        junction 3 Eiland
+        link 1 <-> 2: 500 m
+        link 1 <-> 3: 300 m, ferry Pont
+        """,
+    )
+    write_file("riders", "rider Ann\nhome 1\nstop-to-work 3\nwork 2")
+    result = run_command("map riders --width 80")
+    expect result.stdout.contains("Pont closed? Take detour A")
+    expect result.stderr
+      == "strips: warning: Ann's ride to work has no detour from 3 Eiland if ferry Pont is closed\n"
+  })
+}
+
 test "nothing is written if a rider can't get home" with scenarios {
   with_tool(() => {
     write_file("map", "junction 1 A\njunction 2 B\nlink 1 -> 2: 5 m")
