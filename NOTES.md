@@ -18,7 +18,7 @@
 - Of equally short ways, a ride takes the link that comes first in the map file.
 - Passing a stop's junction before its turn doesn't count as stopping. A junction that's listed twice in a row is one stop.
 - If a file has a mistake, or any chosen rider's ride is impossible, the first problem is reported and no strips are written. A riders file with no riders is a mistake.
-- A crossing with no detour is marked on the strip at the junction before it, and gets a warning on standard error. The exit code is still 0.
+- A crossing with no detour is marked on the strip at the junction before it, and gets a warning on standard error that names that junction. The exit code is still 0.
 - Consecutive links on one crossing share a detour, unless there's a stop between them. If a ride uses a crossing twice, each trip has its own detour, and the second can't turn off before the first trip.
 - A detour turns off before a stop only if the closure would strand the rider there. Its strip names each stop that it skips.
 - A detour's strip ends where the rest of the ride is the same as usual. Its running distance carries on from the turn-off, and it gives the usual strip's distance at which to rejoin, and the new total.

@@ -103,7 +103,8 @@ fn plan_ride(network: Network, rider: Rider, direction: Direction) -> Ride {
 fn warnings(network: Network, rider: Rider, direction: Direction, planned: Ride) -> List<Text> {
   planned.passages.filter(passage => passage.detour is none).map(passage => {
     crossing = network.crossings[passage.crossing]
-    "{subject(rider, direction)} has no detour if {crossing} is closed"
+    near_side = network.junctions[planned.route[passage.far_side - 1].junction]
+    "{subject(rider, direction)} has no detour from {near_side} if {crossing} is closed"
   })
 }
 

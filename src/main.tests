@@ -42,7 +42,7 @@ test "a crossing with no detour is a warning" with scenarios {
     result = run_command("map riders")
     expect result.exit_code == 0 and result.stdout.contains("! No detour if")
     expect result.stderr
-      == "strips: warning: Ann's ride to work has no detour if ferry Pont is closed\n"
+      == "strips: warning: Ann's ride to work has no detour from 1 A if ferry Pont is closed\n"
   })
 }
 
@@ -62,8 +62,8 @@ test "each ride warns of its own crossings, and not of one that has a detour" wi
     )
     write_file("riders", "rider Ann\nhome 1\nwork 3")
     expect run_command("map riders").stderr.lines() == [
-      "strips: warning: Ann's ride to work has no detour if ferry Pont is closed",
-      "strips: warning: Ann's ride home has no detour if bridge Brug is closed",
+      "strips: warning: Ann's ride to work has no detour from 1 A if ferry Pont is closed",
+      "strips: warning: Ann's ride home has no detour from 2 B if bridge Brug is closed",
     ]
   })
 }
