@@ -2,8 +2,11 @@
 
 ## Open questions about the spec
 - **Which junction is the "last useful" one?** Taken to be the last one before the crossing from which the shortest way around doesn't go back through a junction that the rider has passed since their last stop. So a ferry ramp at a dead end isn't useful, but the fork that leads to it is. The strip gives no directions back from the ramp to the fork.
-- **How binding is a "preferred" stop?** The usual ride visits every stop, in the order given, and a stop that can't be reached is reported as a mistake. A detour keeps each stop however far around that is, and only skips one that the closure cuts off.
-- **Can two crossings be closed at once?** Taken to be no. A detour may use another unreliable crossing, which is marked but has no detour of its own.
+- **How binding is a "preferred" stop?** The usual ride visits every stop, in the order given, and a stop that can't be reached is reported as a mistake. A detour keeps each stop however far around that is, and only skips one that the closure cuts off, from the stop before it or from the end. So with one-way links, keeping an earlier stop can cost later ones that the rider could have reached in its place. The alternative is to keep as many as possible.
+- **Can two crossings be closed at once?** Taken to be no. A detour may use another unreliable crossing, which is marked but has no detour of its own. It may also rejoin the usual ride after the turn-off for a later crossing, so that the rider never passes that alert.
+- **Should the map declare its crossings, as it does its junctions?** Taken to be no, so each new spelling is a new crossing. If one link says `ferry 't Schouw` and another `ferry ’t Schouw`, the detour for one can use the other, with no warning. Declaring them would catch that, but every map would have to change.
+- **Can one link have two crossings?** Taken to be no, so the map needs a junction between them, even where there's no sign. The alternative is a list of crossings on each link.
+- **Does a panel's caption have to tell riders apart?** Taken to be no, so a long name is shortened there. Jan van der Berg and Jan van Dijk both get "Jan van… work 2/2", and the later pieces of their strips could be swapped when they're glued. The alternative is a number for each rider, or a second line.
 
 ## Rules that must always hold
 1. I can ride from each junction on my strip to the next: a link joins them, and it's open in my direction.
