@@ -170,3 +170,46 @@ test "--html saves a page, but never over an input or after a mistake" with scen
       == refusal(3, "couldn't write the strips: nowhere/page: no such file or folder")
   })
 }
+
+// The quickest way around the first crossing is over the second.
+fn write_two_crossings(first: Str, second: Str, last_link: Str = "1 <-> 2: 9000 m") {
+  write_file(
+    "map",
+    """
+      junction 1 Dijk
+      junction 2 Veerhuis
+      junction 3 Molen
+      link 1 <-> 2: 300 m, {first}
+      link 1 <-> 3: 350 m, {second}
+      link 3 <-> 2: 400 m
+      link {last_link}
+      """,
+  )
+  write_file("riders", "rider Ann\nhome 1\nwork 2")
+}
+
+test "a map that spells a crossing in two ways is refused" with scenarios {
+  advice = "so spell them the same, or rename one if they're different crossings"
+  with_tool(() => {
+    write_two_crossings("ferry 't Schouw", "ferry ’t Schouw")
+    expect run_command("map riders")
+      == refusal(1, "map:5: ferry ’t Schouw is too like ferry 't Schouw, {advice}")
+
+    // It makes no difference that one is a bridge, or that nobody rides there.
+    write_two_crossings("ferry Mariënwaard-Zuid", "bridge marienwaard zuid")
+    write_file("riders", "rider Ann\nhome {each(1, 3)}\nwork 2")
+    expect run_command("map riders")
+      == refusal(1, "map:5: bridge marienwaard zuid is too like ferry Mariënwaard-Zuid, {advice}")
+  })
+}
+
+test "a detour avoids PONT 1 along with Pont 1, but can take Pont 2" with scenarios {
+  with_tool(() => {
+    write_two_crossings("ferry Pont 1", "ferry PONT   1", "1 <-> 3: 900 m, ferry Pont 2")
+    result = run_command("map riders")
+    expect result.exit_code == 0 and result.stderr == ""
+    marks = result.stdout.lines().filter(line => line.has('~'))
+    expect marks.map(line => line.trim_chars(ascii_set("|~ ")))
+      == ["ferry Pont 1", "ferry Pont 2", "ferry Pont 1", "ferry Pont 2"]
+  })
+}
