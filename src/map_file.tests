@@ -1,3 +1,4 @@
+import unicode
 import ./statements { Mistake }
 
 const junctions = "junction 12 Zaandam\njunction 34 Oostzaan\njunction 12 Den Ilp\n"
@@ -82,15 +83,15 @@ test "a second crossing on a link isn't taken for more of the first one's name" 
 
 const crossings: List<Text> = ["ferry Pont", "ferry Het Schouw", "bridge Cambridge Road bridge"]
 
-// The map has a link for each of the crossings, and then one that ends in `text`.
-fn read_with_crossing(text: Str) -> Network {
-  read(junctions + (crossings + [text]).map(end => "link 34 -> 12 Zaandam: 5 m, {end}\n").join(""))
+// The map has a link for each of these crossings, from line 4 on.
+fn read_crossings(texts: [Text]) -> Network {
+  read(junctions + texts.map(text => "link 34 -> 12 Zaandam: 5 m, {text}\n").join(""))
 }
 
 test "a link closes with each crossing that its line names, or else the line is refused" {
   separator = each(",", ", ", " ", "; ", " and ", "/", "+")
   text = each(crossings) + each("", ",", ", weekdays only", separator + each(crossings))
-  network = read_with_crossing(text) catch e {
+  network = read_crossings(crossings + [text]) catch e {
     expect e.line == 7 and not crossings.has(text)
     return
   }
@@ -98,4 +99,73 @@ test "a link closes with each crossing that its line names, or else the line is 
   for id, crossing in crossings {
     if text.contains(crossing) { expect network.links[3].crossing == id }
   }
+}
+
+// What someone may type in a name, and the letters and digits that a reader sees in it.
+table Typed        | text: Str  | letters: Str {
+  plain            | "e"        | "e"
+  capital          | "E"        | "e"
+  accented         | "ë"        | "e"
+  loose_accent     | "e\u{308}" | "e"
+  accented_capital | "É"        | "e"
+  vowel            | "o"        | "o"
+  stroked          | "Ø"        | "o"
+  pair             | "ij"       | "ij"
+  ligature         | "Ĳ"        | "ij"
+  one              | "1"        | "1"
+  two              | "2"        | "2"
+  north            | "北"       | "北"
+  south            | "南"       | "南"
+  space            | " "        | ""
+  hyphen           | "-"        | ""
+  apostrophe       | "'"        | ""
+  curly_apostrophe | "’"        | ""
+  modifier         | "\u{2bc}"  | ""
+  symbol           | "™"        | ""
+}
+
+// Short names are often alike.
+type Spelling = List<Typed> where it.size <= 3
+
+test "two spellings close together or are refused, unless their letters or digits differ" (
+  spellings: List<Spelling>,
+) {
+  names = spellings.map(spelling => "ferry P{spelling.map(typed => typed.text).join("")}")
+  tidy = names.map(name => unicode.words(name).join(" "))
+  keys = tidy.map(name => unicode.name_key(name))
+  letters = spellings.map(spelling => spelling.map(typed => typed.letters).join(""))
+  for second in 0..names.size {
+    if letters.find(letters[second]) is some(first) and keys[first] != keys[second] {
+      expect read_crossings(names) fails Mistake {
+        line: 4 + second,
+        message: "{tidy[second]} is too like {tidy[first]}, so spell them the same, "
+          + "or rename one if they're different crossings",
+      }
+
+      return
+    }
+  }
+
+  links = read_crossings(names).links
+  for second, link in links {
+    for first in 0..second {
+      expect (links[first].crossing == link.crossing) == (letters[first] == letters[second])
+    }
+  }
+}
+
+test "no accent, space, punctuation or symbol in all of Unicode makes another crossing" {
+  for code in 0..=0x10ffff {
+    c = Char.of(u32(code)) else continue
+    if unicode.category(c).label[0] is not 'M' | 'Z' | 'P' | 'S' { continue }
+
+    // One starts a comment, and the other is the letter iota, written below its vowel.
+    if c is '#' | '\u{345}' { continue }
+    expect read_crossings(["ferry Zuidpont", "ferry Zuid{c}pont"]) fails Mistake { .. }
+  }
+}
+
+test "a typing error isn't guessed at" {
+  names: List<Text> = ["Hempont", "Hempond", "Hemptno", "Hemmpont", "Pont 1", "Pont 2", "Pont 01"]
+  expect read_crossings(names.map(name => "ferry {name}")).crossings.size == names.size
 }
