@@ -4,7 +4,6 @@
 - **Which junction is the "last useful" one?** Taken to be the last one before the crossing from which the shortest way around doesn't go back through a junction that the rider has passed since their last stop. So a ferry ramp at a dead end isn't useful, but the fork that leads to it is. The strip gives no directions back from the ramp to the fork.
 - **How binding is a "preferred" stop?** The usual ride visits every stop, in the order given, and a stop that can't be reached is reported as a mistake. A detour keeps each stop however far around that is, and only skips one that the closure cuts off, from the stop before it or from the end. So with one-way links, keeping an earlier stop can cost later ones that the rider could have reached in its place. The alternative is to keep as many as possible.
 - **Can two crossings be closed at once?** Taken to be no. A detour may use another unreliable crossing, which is marked but has no detour of its own. It may also rejoin the usual ride after the turn-off for a later crossing, so that the rider never passes that alert.
-- **Should the map declare its crossings, as it does its junctions?** Taken to be no, so each new spelling is a new crossing. If one link says `ferry 't Schouw` and another `ferry ’t Schouw`, the detour for one can use the other, with no warning. Declaring them would catch that, but every map would have to change.
 - **Can one link have two crossings?** Taken to be no, so the map needs a junction between them, even where there's no sign. The alternative is a list of crossings on each link.
 - **Does a panel's caption have to tell riders apart?** Taken to be no, so a long name is shortened there. Jan van der Berg and Jan van Dijk both get "Jan van… work 2/2", and the later pieces of their strips could be swapped when they're glued. The alternative is a number for each rider, or a second line.
 
@@ -16,6 +15,7 @@
 5. My ride starts and ends where I said and visits my stops in order, and so does my ride home. A detour makes each stop or says that it skips it.
 6. Every unreliable crossing on my ride has a detour that I'm told of in time, or my strip says that there's none. A letter names just one of my detours.
 7. Folding my strip loses nothing, and nothing runs off its edge.
+8. If two crossings' names differ only in case, accents, spaces or punctuation, then either they close together or the map is refused.
 
 ## Other rules
 - Of equally short ways, a ride takes the link that comes first in the map file.
@@ -32,6 +32,8 @@
 - A line of either file, and so a comment, ends at any of Unicode's line breaks, such as a lone CR or U+2028.
 - 07 and 7 are the same junction number, which is printed as 7.
 - Names of places, crossings and riders are compared without regard to case or to the amount of space between words. They can't contain `#`, or control or invisible characters, and a place name can't contain `:` or `->`.
+- The map doesn't declare its crossings. Two names that are too alike are a mistake even if one is a ferry and the other a bridge, or if nobody rides there. It's reported at the first line that has the second spelling, and the message gives both.
+- In telling whether crossings' names are too alike, a stroke (ø, ł) or any mark on a letter counts as an accent, ĳ, æ and ß as ij, ae and ss, and ² and Ⅱ as 2 and II. An apostrophe such as ʼ or a symbol such as ™ isn't a letter. Any two different names with no letters or digits are too alike.
 - A link joins two different junctions, and is from 1 to 4,294,967,295 whole meters long. Two junctions can have several links between them.
 - A link has at most one crossing. So a crossing's name can't contain a comma, or the word `ferry` or `bridge` in lower case except at its end.
 - `--html` replaces its file, but refuses to replace either input.

@@ -34,7 +34,9 @@ It exits with 1 for a mistake in a file or a ride that's impossible, with 2 for 
     link 15 -> 12 Oostzaan: 7400 m, bridge Coenbrug  # one-way
     link 12 Oostzaan <-> 68: 4100 m
 
-Every junction has a number and a place name. Elsewhere the number is enough, unless several junctions share it. `ferry NAME` or `bridge NAME` marks an unreliable crossing, and links with the same crossing close together, so spell its name the same way on each. `#` starts a comment.
+Every junction has a number and a place name. Elsewhere the number is enough, unless several junctions share it. `ferry NAME` or `bridge NAME` marks an unreliable crossing, and links with the same crossing close together. `#` starts a comment.
+
+Case and the amount of space between words don't matter in a crossing's name, so `Pont 1` and `PONT   1` are one crossing. Any other two names with the same letters and digits in the same order, such as `Zuid-Pont` and `Zuid Pont` or `Mariënwaard` and `Marienwaard`, are a mistake in the map. Spell them the same, or rename one if they're different crossings. Typing errors aren't caught: `Hempont` and `Hempond` are two crossings, like `Pont 1` and `Pont 2`, so the detour for one can use the other.
 
 ## The riders
 
@@ -48,7 +50,7 @@ List the stops in order from home to work. The ride home takes them in reverse, 
 
 ## What's proved and what's tested
 
-The proofs start from the map and the riders as they were read, and end at the rows of each strip's panels. They're about runs that succeed, so they don't say that a ride is found, or that the program never stops on a bug. They allow for one closed crossing at a time, and take two spellings of a name for two crossings.
+The proofs start from the map and the riders as they were read, and end at the rows of each strip's panels. They're about runs that succeed, so they don't say that a ride is found, or that the program never stops on a bug. They allow for one closed crossing at a time, and take names with different letters or digits for different crossings.
 
 These are proved for every map, rider and size:
 - The strips that are handed on to be drawn are, for each chosen rider, the ride from their home to their work, the ride back, and those rides' detours.
@@ -58,14 +60,14 @@ These are proved for every map, rider and size:
 - Every trip over a crossing on a usual ride has an alert before it. That's either at the junction where its detour starts, with that detour's letter, or at the last junction before the crossing, to say that there's none. There are no other alerts, and no two of a rider's strips have the same letter.
 - A detour ends on the usual ride, beyond the start of its crossing. Neither the detour nor the rest of the ride after it uses that crossing. Its strip has the right distance at which to rejoin, and the right new total.
 - Each stop that's still ahead where a detour turns off is either made in its turn, or named on the detour's strip as skipped.
-- Looking up a junction never picks one of several that fit. No two junctions have the same number and place name, and no two crossings have the same name. A junction has its place name on a strip if its number is shared, if it's a stop, or if it's at either end.
+- Looking up a junction never picks one of several that fit. No two junctions have the same number and place name, and no two crossings' names have the same letters and digits. A junction has its place name on a strip if its number is shared, if it's a stop, or if it's at either end.
 - Apart from spaces, the rows of a strip's panels say all that the strip does and nothing else, in order: each number, distance, whole place name, mark and alert. No panel gets more lines than the layout allows it.
 
 src/strip_rules.stet and src/layout_rules.stet have the exact wording that's proved. src/harm.stet states the rule about crossings again, from the strips alone.
 
 The rest is only tested:
 - That a route or a detour is found whenever there is one and is the shortest, that a detour turns off at the last useful junction, and that it only skips a stop that's cut off from the one before or from the end. So it isn't proved that "No detour" is true. These are compared with a slow model on generated maps. If the search contradicts itself, a check at run time stops the program.
-- Reading the two files, choosing riders by `--rider`, the warnings and the exit codes.
+- Reading the two files, picking out the letters and digits of a crossing's name, choosing riders by `--rider`, the warnings and the exit codes.
 - Where lines break and folds fall, that a line fits the width and a panel's lines fit its length, the captions, and arranging strips on sheets.
 - Drawing the text and the page. src/readback.tests reads both back and measures each line, at generated sizes, with long names and with numbers that are shared and that aren't. test/country.py reads back what's printed for 300 riders on a map of 10,000 junctions, and checks it against that map. The page hasn't been tried on a printer.
 

@@ -73,8 +73,10 @@ fn add_crossing(edit network: Network, statement: Statement, text: Str) -> Cross
     fail statement.mistake("a crossing's name can't contain a comma")
   }
 
-  network.add_crossing(kind, name) catch _ {
-    fail statement.mistake("{name} can't be both a ferry and a bridge")
+  network.add_crossing(kind, name) catch e {
+    :too_like(other) = e else fail statement.mistake("{name} can't be both a ferry and a bridge")
+    advice = "spell them the same, or rename one if they're different crossings"
+    fail statement.mistake("{word} {name} is too like {network.crossings[other]}, so {advice}")
   }
 }
 

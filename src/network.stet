@@ -1,5 +1,6 @@
 // The group's map: its junctions, the links between them, and the unreliable crossings.
 import unicode
+import ./spelling
 
 // Positions in a Network's lists. A JunctionId isn't the number on the sign, which can be shared.
 pub type JunctionId = Size
@@ -35,7 +36,7 @@ pub type Network {
   links_by_junction: List<List<LinkId>> = [],
   by_name: Map<(Int, Text), JunctionId> = Map(),
   by_number: Map<Int, Owner> = Map(),
-  crossings_by_name: Map<Text, CrossingId> = Map(),
+  crossings_by_letters: Map<Text, CrossingId> = Map(),
 }
   claim every id, junction in @junctions { @by_name.get((junction.number, junction.key)) == id }
   claim every name, id in @by_name {
@@ -49,14 +50,14 @@ pub type Network {
   }
   claim every junction in @junctions { junction.key == unicode.name_key(junction.place) }
   claim every id, crossing in @crossings {
-    @crossings_by_name.get(unicode.name_key(crossing.name)) == id
+    @crossings_by_letters.get(letters_of(crossing.name)) == id
   }
-  claim every key, id in @crossings_by_name {
-    id < @crossings.size and unicode.name_key(@crossings[id].name) == key
+  claim every letters, id in @crossings_by_letters {
+    id < @crossings.size and letters_of(@crossings[id].name) == letters
   }
 
 pub type LookupError = unknown | ambiguous
-pub type EditError = same_junction_twice | other_kind_of_crossing
+pub type EditError = same_junction_twice | other_kind_of_crossing | too_like(CrossingId)
 
 pub fn Network.new() -> Network { Network {} }
 
@@ -71,7 +72,11 @@ pub fn Network.add_junction(edit self, number: Int, place: Str) {
   @links_by_junction.push([])
 }
 
-// Returns the crossing with this name, which is added if it's new.
+// Starting from the key gives the same letters to all the names that count as the same.
+fn letters_of(name: Str) -> Text { spelling.bare(unicode.name_key(name)) }
+
+// Returns the crossing with this name, which is added if it's new. A new name can't have the same
+// letters and digits as another, since it may be a second spelling of that one.
 pub fn Network.add_crossing(edit self, kind: CrossingKind, name: Str) -> CrossingId {
   claim if succeeds {
     result < @crossings.size
@@ -80,9 +85,15 @@ pub fn Network.add_crossing(edit self, kind: CrossingKind, name: Str) -> Crossin
   }
 
   claim (old @crossings).is_prefix_of(@crossings)
+  claim if fails EditError.too_like(other) {
+    other < (old @crossings).size
+      and letters_of(@crossings[other].name) == letters_of(name)
+      and unicode.name_key(@crossings[other].name) != unicode.name_key(name)
+  }
 
-  id = @crossings_by_name.get_or_insert(unicode.name_key(name), @crossings.size)
+  id = @crossings_by_letters.get_or_insert(letters_of(name), @crossings.size)
   if id == @crossings.size { @crossings.push(Crossing { kind, name }) }
+  if unicode.name_key(@crossings[id].name) != unicode.name_key(name) { fail EditError.too_like(id) }
   if @crossings[id].kind != kind { fail EditError.other_kind_of_crossing }
   id
 }
@@ -140,10 +151,12 @@ pub proof fn names_differ(network: Network, a: JunctionId, b: JunctionId) {
     or network.junctions[a].place != network.junctions[b].place
 }
 
-// A name on a strip means one crossing, so all the links that have it close together.
+// A name on a strip means one crossing, so all the links that have it close together. No other
+// crossing has that name under another spelling.
 pub proof fn crossing_names_differ(network: Network, a: CrossingId, b: CrossingId) {
   require a < network.crossings.size, b < network.crossings.size, a != b
   claim network.crossings[a].name != network.crossings[b].name
+  claim letters_of(network.crossings[a].name) != letters_of(network.crossings[b].name)
 }
 
 pub Junction is Shown {
