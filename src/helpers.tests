@@ -64,3 +64,15 @@ fn improve(edit best: Map<Int, Int>, from: Int, to: Int, meters: Int) {
   total = (best.get(from) else return) + meters
   best[to] = min(total, best.get(to) else total)
 }
+
+// In the text, a caption is the line below a strip's top edge or a fold.
+pub fn captions_in(text: Str) -> List<Text> {
+  var captions = List<Text>(), is_in_panel = false
+  for line in text.lines() {
+    inside = line.strip_prefix("| ")?.strip_suffix(" |")
+    if not is_in_panel and inside is some(caption) { captions.push(caption.trim()) }
+    is_in_panel = inside is not none
+  }
+
+  captions
+}

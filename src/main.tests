@@ -1,6 +1,7 @@
 // These tests run the real main on a simulated machine.
 import tasks
 import server/scenarios { CommandResult, run_command, start_command, write_file }
+import ./helpers { captions_in }
 
 const example_map: [u8] = embed "../example/map.txt"
 const example_riders: [u8] = embed "../example/riders.txt"
@@ -211,5 +212,77 @@ test "a detour avoids PONT 1 along with Pont 1, but can take Pont 2" with scenar
     marks = result.stdout.lines().filter(line => line.has('~'))
     expect marks.map(line => line.trim_chars(ascii_set("|~ ")))
       == ["ferry Pont 1", "ferry Pont 2", "ferry Pont 1", "ferry Pont 2"]
+  })
+}
+
+// A one-way road through the junctions, with a long link from the last back to the first.
+fn write_ring(junctions: Int) {
+  var map = "junction 1 Plek\nlink {junctions} -> 1: 9000 m\n"
+  for to in 2..=junctions {
+    map.add("junction {to} Plek\nlink {to - 1} -> {to}: 500 m\n")
+  }
+
+  write_file("map", map)
+}
+
+fn captions(arguments: Str) -> List<Text> {
+  result = run_command("map riders {arguments}".trim())
+  expect result.exit_code == 0 and result.stderr == ""
+  captions_in(result.stdout)
+}
+
+test "riders whose names begin alike get their numbers in their captions" with scenarios {
+  with_tool(() => {
+    write_two_crossings("ferry Pont", "ferry Pont")
+    write_file("riders", "rider Annelies\nhome 1\nwork 2\nrider Annemarie\nhome 1\nwork 2")
+    expect captions("") == [
+      "Annelies work 1/1",
+      "Annelies A 1/1",
+      "Annelies home 1/1",
+      "Annelies B 1/1",
+      "#2 Anne… work 1/1",
+      "Annemarie A 1/1",
+      "#2 Anne… home 1/1",
+      "Annemarie B 1/1",
+    ]
+  })
+}
+
+test "a rider's number is their position in the file, whoever is chosen" with scenarios {
+  jans = "rider Jan van der Berg\nhome 1\nwork 3\nrider Jan van Dijk\nhome 3\nwork 1"
+  with_tool(() => {
+    write_ring(3)
+    write_file("riders", jans)
+    expect captions("--panel-length 40") == [
+      "#1 Jan … work 1/2",
+      "#1 Jan … work 2/2",
+      "#1 Jan … home 1/2",
+      "#1 Jan … home 2/2",
+      "#2 Jan … work 1/2",
+      "#2 Jan … work 2/2",
+      "#2 Jan … home 1/2",
+      "#2 Jan … home 2/2",
+    ]
+
+    write_file("riders", "rider Ann\nhome 1\nwork 2\n{jans}")
+    expect captions("--rider 'Jan van Dijk' --width 32") == ["#3 Ja… work 1/1", "#3 Ja… home 1/1"]
+  })
+}
+
+test "a name gets the room that's left in each caption, or is left out" with scenarios {
+  marijke = "rider Marijke\nhome 1\nwork 36"
+  with_tool(() => {
+    write_ring(36)
+    write_file("riders", marijke)
+    expect captions("--panel-length 40")
+      == List.filled_by(9, at => "#1 Mar… work {at + 1}/10")
+        + ["#1 Ma… work 10/10", "Marijke home 1/2", "Marijke home 2/2"]
+
+    write_file(
+      "riders",
+      List.filled_by(9, at => "rider R{at}\nhome 1\nwork 2\n").join("") + marijke,
+    )
+    expect captions("--rider Marijke --width 32 --panel-length 40")
+      == List.filled_by(10, at => "#10 work {at + 1}/10") + ["#10 M… home 1/2", "#10 M… home 2/2"]
   })
 }
