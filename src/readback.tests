@@ -2,6 +2,7 @@
 // should say is worked out from the road itself, without any of the program's code.
 import unicode
 import ./commute
+import ./helpers { captions_in, map_of }
 import ./html_strips
 import ./layout { Format }
 import ./map_file
@@ -123,6 +124,10 @@ fn between(text: Str, before: Str, after: Str) -> Str {
   (text.cut_text(before).1 else panic("there's no {before} in {text}")).cut_text(after).0
 }
 
+fn content(element: Str) -> Text {
+  between(element, ">", "<").replace("&lt;", "<").replace("&gt;", ">").replace("&amp;", "&")
+}
+
 fn attribute(element: Str, name: Str) -> F64 {
   between(element, " {name}='", "'").to_float() else panic("{name} isn't a number")
 }
@@ -142,8 +147,7 @@ fn read_page(page: Str, format: Format) -> Text {
       if class == "caption" { continue }  // This is on a tab.
       if class == "caption right" { panel_top += F64(format.panel_length) }
 
-      text =
-        between(element, ">", "<").replace("&lt;", "<").replace("&gt;", ">").replace("&amp;", "&")
+      text = content(element)
       if class == "number middle" {
         number = text
         continue
@@ -187,4 +191,57 @@ test "long names, long numbers and long distances fit at the extreme sizes" {
     Spot { sign: :long, name: [], meters: 1 },
   ]
   check(road, Format { width: each(32, 33, 34, 36, 190), panel_length: each(40, 43, 80, 240) })
+}
+
+// A rider who's listed after `others` that aren't chosen, and rides to and fro `laps` times.
+data Member { name: Name, others: Others, laps: Laps }
+
+type Others = Int where 0 <= it <= 1000
+type Laps = Int where 0 <= it <= 12
+type Group = List<Member> where it.size <= 4
+
+fn check_captions(group: Group, format: Format) {
+  var file = "", chosen = List<(Text, Int)>(), listed = 0
+  for member in group {
+    for other in 0..member.others { file.add("rider R{listed + other}\nhome 1\nwork 1\n") }
+    listed += member.others + 1
+
+    // Two names may differ only at their very ends.
+    name = "{member.name.map(part => part.text).join("")}x{chosen.size}".words().list().join(" ")
+    file.add("rider {name}\nhome 1\n{"stop 2\nstop 1\n".repeat(member.laps)}work 3\n")
+    chosen.push((name, listed))
+  }
+
+  network = map_of(["1 <-> 2: 5 m", "2 <-> 3: 5 m, ferry Pont", "2 <-> 3: 9 m"])
+  everyone = riders.read(file, network)
+  var seen = Set<Text>()
+  for (name, number) in chosen {
+    for strip in commute.plan(network, everyone[number - 1]).strips {
+      captions = captions_in(text_strips.draw([strip], format))
+      on_page = html_strips.draw([strip], format).split_text("<text class='caption right'").list()
+      expect on_page[1..].map(element => content(element)) == captions
+      expect captions.all(caption => caption.starts_with("{name} "))
+        or captions.all(caption => caption.starts_with("#{number} "))
+
+      for at, caption in captions {
+        expect seen.add(caption)
+        expect unicode.display_width(caption) <= format.columns()
+        expect caption.trim_suffix("/{captions.size}").ends_with(" {strip.label} {at + 1}")
+      }
+    }
+  }
+}
+
+test "a caption fits, says whose panel it is and which, and is like no other" (
+  group: Group,
+  format: Format,
+) {
+  set_time_limit(120s)
+  check_captions(group, format)
+}
+
+test "captions tell thousands of riders apart on the smallest strips" {
+  name: Name = each([], [Part.short], [Part.long], [Part.wide, Part.wide], [Part.accented])
+  group: Group = [0, 8, 88, 1000].map(others => Member { name, others, laps: 12 })
+  check_captions(group, Format { width: each(32, 34, 36), panel_length: 40 })
 }
