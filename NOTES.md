@@ -5,7 +5,6 @@
 - **How binding is a "preferred" stop?** The usual ride visits every stop, in the order given, and a stop that can't be reached is reported as a mistake. A detour keeps each stop however far around that is, and only skips one that the closure cuts off, from the stop before it or from the end. So with one-way links, keeping an earlier stop can cost later ones that the rider could have reached in its place. The alternative is to keep as many as possible.
 - **Can two crossings be closed at once?** Taken to be no. A detour may use another unreliable crossing, which is marked but has no detour of its own. It may also rejoin the usual ride after the turn-off for a later crossing, so that the rider never passes that alert.
 - **Can one link have two crossings?** Taken to be no, so the map needs a junction between them, even where there's no sign. The alternative is a list of crossings on each link.
-- **Does a panel's caption have to tell riders apart?** Taken to be no, so a long name is shortened there. Jan van der Berg and Jan van Dijk both get "Jan van… work 2/2", and the later pieces of their strips could be swapped when they're glued. The alternative is a number for each rider, or a second line.
 
 ## Rules that must always hold
 1. I can ride from each junction on my strip to the next: a link joins them, and it's open in my direction.
@@ -16,6 +15,8 @@
 6. Every unreliable crossing on my ride has a detour that I'm told of in time, or my strip says that there's none. A letter names just one of my detours.
 7. Folding my strip loses nothing, and nothing runs off its edge.
 8. If two crossings' names differ only in case, accents, spaces or punctuation, then either they close together or the map is refused.
+9. Within the limit that README.md gives, no two panels printed from one riders file at one size have the same caption.
+10. No caption runs off the edge of its strip.
 
 ## Other rules
 - Of equally short ways, a ride takes the link that comes first in the map file.
@@ -29,6 +30,7 @@
 - A place name is also printed at each end of a strip and at each stop. It's wrapped, and never shortened. A word that's wider than the strip is split between letters, and a letter only if it's too wide by itself.
 - If a junction's number and distances don't fit side by side, they get a line each, and the page draws no ring.
 - A fold comes between junctions, unless one junction's lines are longer than a panel. A strip that's longer than a sheet comes in pieces, with tabs to glue.
+- A rider's number in a caption counts from 1 through the whole riders file, whichever riders `--rider` chooses. The name after it is shortened to the room in that caption, and left out if that's under two columns. The count of panels is dropped only from the captions that it doesn't fit in, so `#2000 work 9/12` is followed by `#2000 work 10`.
 - A line of either file, and so a comment, ends at any of Unicode's line breaks, such as a lone CR or U+2028.
 - 07 and 7 are the same junction number, which is printed as 7.
 - Names of places, crossings and riders are compared without regard to case or to the amount of space between words. They can't contain `#`, or control or invisible characters, and a place name can't contain `:` or `->`.

@@ -21,6 +21,8 @@ Without `--html`, it shows the strips as text. Each junction has the distance fr
 
 With `--html FILE`, it saves a page for A4 or Letter paper. Print that from a browser at 100%, cut along the solid lines and fold along the dashed ones. Strips are 36 mm wide with a fold every 80 mm, which `--width MM` and `--panel-length MM` change.
 
+Each panel has a caption, such as `Anneke work 1/2`, so that the pieces can be sorted and glued. If the rider's whole name doesn't fit in every caption of a strip, they all begin with the rider's position in the riders file, as in `#2 Jan … work 1/2`. With less room the name goes (`#10 work 1/10`), and then the count of panels (`#2000 work 12`). So no two panels from one riders file at one size have the same caption, unless even that doesn't fit and its start is cut off. On the narrowest strip, that takes more than eight digits in the rider's and the panel's numbers together.
+
 It exits with 1 for a mistake in a file or a ride that's impossible, with 2 for a wrong option or an unreadable file, and with 3 if it can't write the strips.
 
 ## The map
@@ -53,7 +55,7 @@ List the stops in order from home to work. The ride home takes them in reverse, 
 The proofs start from the map and the riders as they were read, and end at the rows of each strip's panels. They're about runs that succeed, so they don't say that a ride is found, or that the program never stops on a bug. They allow for one closed crossing at a time, and take names with different letters or digits for different crossings.
 
 These are proved for every map, rider and size:
-- The strips that are handed on to be drawn are, for each chosen rider, the ride from their home to their work, the ride back, and those rides' detours.
+- The strips that are handed on to be drawn are, for each chosen rider, the ride from their home to their work, the ride back, and those rides' detours. Each is handed on with its rider's name, and their position among the riders that were read.
 - A ride makes just the rider's stops for that direction, in order, and last first on the way home.
 - Consecutive junctions on a strip are joined by a link that's rideable in that direction. The strip gives that link's meters, and the running distance grows by exactly that.
 - A ferry or bridge is marked, by its name, on each link that it carries and on no other.
@@ -69,6 +71,6 @@ The rest is only tested:
 - That a route or a detour is found whenever there is one and is the shortest, that a detour turns off at the last useful junction, and that it only skips a stop that's cut off from the one before or from the end. So it isn't proved that "No detour" is true. These are compared with a slow model on generated maps. If the search contradicts itself, a check at run time stops the program.
 - Reading the two files, picking out the letters and digits of a crossing's name, choosing riders by `--rider`, the warnings and the exit codes.
 - Where lines break and folds fall, that a line fits the width and a panel's lines fit its length, the captions, and arranging strips on sheets.
-- Drawing the text and the page. src/readback.tests reads both back and measures each line, at generated sizes, with long names and with numbers that are shared and that aren't. test/country.py reads back what's printed for 300 riders on a map of 10,000 junctions, and checks it against that map. The page hasn't been tried on a printer.
+- Drawing the text and the page. src/readback.tests reads both back and measures each line, at generated sizes, with long names and with numbers that are shared and that aren't. It also checks that both have the same captions, and that no two match. test/country.py reads back what's printed for 300 riders on a map of 10,000 junctions, and checks it against that map. The page hasn't been tried on a printer.
 
 NOTES.md has the finer rules.

@@ -27,8 +27,8 @@ spec fn describe_both(
   is_ride_of(network, rider, :to_work, to_work)
     and is_ride_of(network, rider, :to_home, to_home)
     and letters_used < strips.size
-    and describe(network, rider.name, :to_work, to_work, 0, strips[..letters_used + 1])
-    and describe(network, rider.name, :to_home, to_home, letters_used, strips[letters_used + 1..])
+    and describe(network, rider, :to_work, to_work, 0, strips[..letters_used + 1])
+    and describe(network, rider, :to_home, to_home, letters_used, strips[letters_used + 1..])
 }
 
 spec fn is_ride_of(network: Network, rider: Rider, direction: Direction, planned: Ride) -> Bool {
@@ -57,14 +57,14 @@ pub fn plan(network: Network, rider: Rider) -> Commute {
 
   to_work = plan_ride(network, rider, :to_work)
   to_home = plan_ride(network, rider, :to_home)
-  there = strip.for_ride(network, rider.name, :to_work, to_work, 0)
-  back = strip.for_ride(network, rider.name, :to_home, to_home, there.size - 1)
+  there = strip.for_ride(network, rider, :to_work, to_work, 0)
+  back = strip.for_ride(network, rider, :to_home, to_home, there.size - 1)
 
   // These are the two rides that is_commute asks for.
   prove describe_both(network, rider, to_work, to_home, there + back)
   proof rider_is_warned(
     network,
-    rider.name,
+    rider,
     :to_work,
     rider.itinerary(:to_work),
     to_work,
@@ -74,7 +74,7 @@ pub fn plan(network: Network, rider: Rider) -> Commute {
   )
   proof rider_is_warned(
     network,
-    rider.name,
+    rider,
     :to_home,
     rider.itinerary(:to_home),
     to_home,

@@ -14,7 +14,14 @@ test "each 'No detour' has a warning, which is true of the map" (
   })
 
   network = map_from(hub + more)
-  rider = Rider { name: "Ann", home, work, stops: stops.map(junction => Stop { junction }) }
+  rider = Rider {
+    name: "Ann",
+    number: 1,
+    home,
+    work,
+    stops: stops.map(junction => Stop { junction }),
+  }
+
   planned = plan(network, rider)
   alerts = planned.strips.flat_map(each => each.entries.flat_map(entry => entry.alerts))
   expect planned.warnings.size == alerts.count(alert => alert.starts_with("No detour"))

@@ -2,7 +2,7 @@
 // bridge unwarned, or taking its detour and ending up at that same crossing. Only claims use this.
 import ./network { CrossingId, Network, crossing_names_differ }
 import ./ride { Ride, is_planned }
-import ./riders { Direction, Itinerary }
+import ./riders { Direction, Itinerary, Rider }
 import ./route { Visit, avoids }
 import ./strip { Entry, Strip }
 import ./strip_rules { alert_position, describe, full_name, letter_of, shows, with_detours }
@@ -43,7 +43,7 @@ spec fn lacks(entries: [Entry], mark: [u8]) -> Bool {
 // `own` are the strips of one ride, and `all` are those of both.
 pub proof fn rider_is_warned(
   network: Network,
-  rider: Str,
+  rider: Rider,
   direction: Direction,
   itinerary: Itinerary,
   planned: Ride,

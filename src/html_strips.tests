@@ -13,6 +13,7 @@ fn page_for(junctions: Int, place: Text? = none, format: Format = Format {}) -> 
 
   strip = Strip {
     rider: "Ann",
+    rider_number: 1,
     label: "A",
     heading: [],
     entries: List.filled(junctions, entry),

@@ -45,10 +45,23 @@ pub fn panels(strip: Strip, format: Format) -> List<Panel> {
   captioned
 }
 
+// A shortened name could be another rider's too. So unless the whole name fits in the strip's last
+// caption, which is its longest, each one begins with the rider's number.
 fn caption(strip: Strip, index: Int, count: Int, columns: Int) -> Text {
-  position = " {strip.label} {index + 1}/{count}"
-  name = unicode.truncate(strip.rider, columns - position.size)
-  unicode.truncate_start(name + position, columns)
+  position = "{strip.label} {index + 1}/{count}"
+  if unicode.display_width("{strip.rider} {strip.label} {count}/{count}") <= columns {
+    return "{strip.rider} {position}"
+  }
+
+  number = "#{strip.rider_number}"
+  nameless = "{number} {position}"
+  room = columns - nameless.size - 1
+  if room >= 2 {
+    return "{number} {unicode.truncate(strip.rider, room)} {position}"
+  }
+
+  if nameless.size <= columns { return nameless }
+  unicode.truncate_start("{number} {strip.label} {index + 1}", columns)
 }
 
 // The strip's rows, in the groups that a fold shouldn't split.

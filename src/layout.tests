@@ -7,7 +7,14 @@ fn entry(number: Int, meters: Int, place: Text? = none) -> Entry {
 }
 
 fn strip_of(entries: List<Entry>) -> Strip {
-  Strip { rider: "Anneke van der Meer", label: "home", heading: [], entries, ending: [] }
+  Strip {
+    rider: "Anneke van der Meer",
+    rider_number: 7,
+    label: "home",
+    heading: [],
+    entries,
+    ending: [],
+  }
 }
 
 test "wraps at spaces, and keeps a distance with its unit" {
@@ -44,7 +51,7 @@ test "a fold doesn't come between a junction and its name" {
   folded = panels(strip_of(List.filled(5, entry(12, 5, "Zaandam"))), Format { panel_length: 40 })
   expect folded.map(panel => panel.rows.size) == [4, 4, 2]
   expect folded.map(panel => panel.caption)
-    == ["Anneke … home 1/3", "Anneke … home 2/3", "Anneke … home 3/3"]
+    == ["#7 Anne… home 1/3", "#7 Anne… home 2/3", "#7 Anne… home 3/3"]
 }
 
 test "a long ending doesn't put a fold through the last junction" {
@@ -111,6 +118,42 @@ test "a number of one digit needs as much room for its ring as one of two" {
 test "a caption stays within the width even if there are thousands of panels" {
   folded =
     panels(strip_of(List.filled(40_000, entry(1, 5))), Format { width: 32, panel_length: 40 })
-  expect folded[0].caption == "A… home 1/10000"
-  expect folded[9999].caption == "…me 10000/10000"
+  expect folded[0].caption == "#7 home 1/10000"
+  expect folded[9999].caption == "#7 home 10000"
+}
+
+test "a caption gives up the name, then the count of panels, and only then is cut" {
+  captions = [1, 20, 200, 2000, 200_000, 2_000_000].map(rider_number => {
+    caption(Strip { ..strip_of([]), rider_number }, 11, 12, 15)
+  })
+
+  expect captions == [
+    "#1 home 12/12",
+    "#20 home 12/12",
+    "#200 home 12/12",
+    "#2000 home 12",
+    "#200000 home 12",
+    "…000000 home 12",
+  ]
+  expect caption(strip_of([]), 8, 12, 15) == "#7 A… home 9/12"
+  expect caption(Strip { ..strip_of([]), rider_number: 2000 }, 8, 12, 15) == "#2000 home 9/12"
+}
+
+test "a name in a caption is measured in columns" {
+  names: List<Text> = ["Rene\u{301}e Ée", "北京北京", "北京北京市"]
+  expect names.map(rider => caption(Strip { ..strip_of([]), rider }, 0, 1, 17))
+    == ["Rene\u{301}e Ée home 1/1", "北京北京 home 1/1", "#7 北京… home 1/1"]
+}
+
+test "no caption is wider than its strip" (
+  rider: Text,
+  rider_number: Size,
+  index: u16,
+  more: u16,
+  width: Width,
+) {
+  columns = Format { width }.columns()
+  text =
+    caption(Strip { ..strip_of([]), rider, rider_number }, index, Int(index) + 1 + more, columns)
+  expect unicode.display_width(text) <= columns
 }

@@ -15,8 +15,15 @@ pub table Direction | destination: Str | title: Str     | arrival: Str {
 
 pub data Stop { junction: JunctionId, only: Direction? = none }
 
-// The stops are in order from home to work, even those that are only for the ride home.
-pub data Rider { name: Text, home: JunctionId, work: JunctionId, stops: List<Stop> = [] }
+// `number` is the rider's position in the file, from 1. The stops are in order from home to work,
+// even those that are only for the ride home.
+pub data Rider {
+  name: Text,
+  number: Int,
+  home: JunctionId,
+  work: JunctionId,
+  stops: List<Stop> = [],
+}
 
 pub fn Rider.is_named(self, name: Str) -> Bool {
   unicode.name_key(@name) == unicode.name_key(unicode.words(name).join(" "))
@@ -52,6 +59,10 @@ pub fn Rider.itinerary(self, direction: Direction) -> Itinerary {
 }
 
 pub fn read(text: Str, network: Network) -> List<Rider> {
+  claim if succeeds {
+    every i, rider in result { rider.number == i + 1 }
+  }
+
   all = statements.read(text)
   var riders = List<Rider>(), names = Set<Text>(), at = 0
   while at < all.size {
@@ -66,14 +77,14 @@ pub fn read(text: Str, network: Network) -> List<Rider> {
 
     rest = all[at + 1..]
     count = rest.find_where(statement => statement.keyword == "rider") else rest.size
-    riders.push(read_rider(heading, rest[..count], network))
+    riders.push(read_rider(riders.size + 1, heading, rest[..count], network))
     at += 1 + count
   }
 
   riders
 }
 
-fn read_rider(heading: Statement, details: [Statement], network: Network) -> Rider {
+fn read_rider(number: Int, heading: Statement, details: [Statement], network: Network) -> Rider {
   var stops = List<Stop>()
   for statement in details {
     only: Direction? = match statement.keyword {
@@ -89,7 +100,7 @@ fn read_rider(heading: Statement, details: [Statement], network: Network) -> Rid
 
   home = read_endpoint("home", heading, details, network)
   work = read_endpoint("work", heading, details, network)
-  Rider { name: heading.rest, home, work, stops }
+  Rider { name: heading.rest, number, home, work, stops }
 }
 
 const keywords = "'rider', 'home', 'work', 'stop', 'stop-to-work' or 'stop-to-home'"

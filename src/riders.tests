@@ -9,8 +9,8 @@ fn complaint(text: Str) -> Text {
 test "reads several riders" {
   text = "rider Anneke de Wit\n home 1\n stop 2\n work 3\nrider Bram\n work 4 Place 4\n home 5"
   expect read(text, map_of([])) == [
-    Rider { name: "Anneke de Wit", home: 1, work: 3, stops: [Stop { junction: 2 }] },
-    Rider { name: "Bram", home: 5, work: 4 },
+    Rider { name: "Anneke de Wit", number: 1, home: 1, work: 3, stops: [Stop { junction: 2 }] },
+    Rider { name: "Bram", number: 2, home: 5, work: 4 },
   ]
 }
 
@@ -23,7 +23,8 @@ test "the ride home visits its own stops, last first" {
 
 test "a shared number needs its place name" {
   network = map_file.read("junction 1 A\njunction 1 B")
-  expect read("rider R\nhome 1 b\nwork 1 a", network) == [Rider { name: "R", home: 1, work: 0 }]
+  expect read("rider R\nhome 1 b\nwork 1 a", network)
+    == [Rider { name: "R", number: 1, home: 1, work: 0 }]
   expect read("rider R\nhome 1\nwork 1 A", network) fails statements.Mistake {
     line: 2,
     message: "several junctions are numbered 1, so write one of: 1 A, 1 B",

@@ -13,7 +13,7 @@ fn strip_of(junctions: Int) -> Strip {
     }
   })
 
-  Strip { rider: "Ann", label: "work", heading: [], entries, ending: [] }
+  Strip { rider: "Ann", rider_number: 1, label: "work", heading: [], entries, ending: [] }
 }
 
 test "a strip that's longer than a sheet is cut into pieces with tabs" {

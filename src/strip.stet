@@ -2,7 +2,7 @@
 import ./detour { Detour }
 import ./network { Network }
 import ./ride { Passage, Ride, is_prepared }
-import ./riders { Direction }
+import ./riders { Direction, Rider }
 import ./route { Visit, end_of, is_true_to_map }
 import ./strip_rules {
   adds_up, alert_position, alert_text, describe, is_detour_strip, is_usual_strip, letter_for,
@@ -27,6 +27,7 @@ pub data Entry {
 // `label` tells a rider's strips apart, in a few letters.
 pub data Strip {
   rider: Text,
+  rider_number: Int,
   label: Text,
   heading: List<Note>,
   entries: List<Entry>,
@@ -71,7 +72,7 @@ fn entries_of(network: Network, route: [Visit], alerts_at: fn(Size) -> List<Text
 // match.
 pub fn for_ride(
   network: Network,
-  rider: Str,
+  rider: Rider,
   direction: Direction,
   ride: Ride,
   letters_used: Size,
@@ -104,7 +105,7 @@ pub fn for_ride(
 
 fn usual_strip(
   network: Network,
-  rider: Str,
+  rider: Rider,
   direction: Direction,
   usual: [Visit],
   lettered: [(Passage, Text)],
@@ -126,9 +127,12 @@ fn usual_strip(
   }
 
   Strip {
-    rider,
+    rider: rider.name,
+    rider_number: rider.number,
     label: direction.destination,
-    heading: [Note { style: :title, text: "{rider}: {direction.title}, {end_of(usual).meters} m" }],
+    heading: [
+      Note { style: :title, text: "{rider.name}: {direction.title}, {end_of(usual).meters} m" },
+    ],
     entries: entries_of(network, usual, at => {
       lettered.filter_map(((passage, name)) => alert(network, passage, name, at))
     }),
@@ -151,7 +155,7 @@ fn alert(network: Network, passage: Passage, name: Str, at: Size) -> Text? {
 
 fn detour_strip(
   network: Network,
-  rider: Str,
+  rider: Rider,
   direction: Direction,
   usual: [Visit],
   passage: Passage,
@@ -163,7 +167,7 @@ fn detour_strip(
 
   crossing = network.crossings[passage.crossing]
   var heading: List<Note> = [
-    Note { style: :title, text: "{rider}: detour {name}" },
+    Note { style: :title, text: "{rider.name}: detour {name}" },
     Note { style: :plain, text: "On the {direction.title}, if {crossing} is closed" },
   ]
   for stop in around.skipped_stops {
@@ -180,7 +184,8 @@ fn detour_strip(
 
   difference = if extra < 0 { "{-extra} m less" } else { "{extra} m more" }
   Strip {
-    rider,
+    rider: rider.name,
+    rider_number: rider.number,
     label: name,
     heading,
     entries: entries_of(network, around.route, _ => []),

@@ -9,7 +9,8 @@ fn strips(
   stops: List<JunctionId>,
   end: JunctionId,
 ) -> List<Strip> {
-  for_ride(network, "Ann", :to_work, ride.plan(network, Itinerary { start, stops, end }), 0)
+  rider = Rider { name: "Ann", number: 1, home: start, work: end }
+  for_ride(network, rider, :to_work, ride.plan(network, Itinerary { start, stops, end }), 0)
 }
 
 fn texts(notes: [Note]) -> List<Text> { notes.map(note => note.text) }

@@ -3,14 +3,14 @@
 import ./detour { Detour }
 import ./network { CrossingId, JunctionId, Network }
 import ./ride { Passage, Ride }
-import ./riders { Direction }
+import ./riders { Direction, Rider }
 import ./route { Visit }
 import ./strip { Entry, Strip }
 
 // The first strip is the usual ride's. Then each detour has one, and they're lettered in order.
 pub spec fn describe(
   network: Network,
-  rider: Str,
+  rider: Rider,
   direction: Direction,
   ride: Ride,
   letters_used: Int,
@@ -32,16 +32,17 @@ pub spec fn with_detours(passages: [Passage]) -> [Passage] {
 
 pub spec fn is_usual_strip(
   network: Network,
-  rider: Str,
+  rider: Rider,
   direction: Direction,
   usual: [Visit],
   strip: Strip,
 ) -> Bool {
   end = usual.last() else return false
-  strip.rider == rider
+  strip.rider == rider.name
+    and strip.rider_number == rider.number
     and strip.label == direction.destination
     and strip.heading.size == 1
-    and strip.heading[0].text == "{rider}: {direction.title}, {end.meters} m"
+    and strip.heading[0].text == "{rider.name}: {direction.title}, {end.meters} m"
     and shows(network, usual, strip.entries)
     and adds_up(strip.entries)
     and strip.ending.size == 1
@@ -108,16 +109,17 @@ pub spec fn alphabet_position(letters: [u8]) -> Int {
 
 pub spec fn is_detour_strip(
   network: Network,
-  rider: Str,
+  rider: Rider,
   direction: Direction,
   usual: [Visit],
   passage: Passage,
   strip: Strip,
 ) -> Bool {
   around = passage.detour else return false
-  strip.rider == rider
+  strip.rider == rider.name
+    and strip.rider_number == rider.number
     and strip.heading.size == 2 + around.skipped_stops.size
-    and strip.heading[0].text == "{rider}: detour {strip.label}"
+    and strip.heading[0].text == "{rider.name}: detour {strip.label}"
     and strip.heading[1].text
       == "On the {direction.title}, if " + full_name(network, passage.crossing) + " is closed"
     and (every i, stop in around.skipped_stops {
