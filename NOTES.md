@@ -1,10 +1,7 @@
 # Notes
 
 ## Open questions about the spec
-- **Which junction is the "last useful" one?** Taken to be the last one before the crossing from which the shortest way around doesn't go back through a junction that the rider has passed since their last stop. So a ferry ramp at a dead end isn't useful, but the fork that leads to it is. The strip gives no directions back from the ramp to the fork.
-- **How binding is a "preferred" stop?** The usual ride visits every stop, in the order given, and a stop that can't be reached is reported as a mistake. A detour keeps each stop however far around that is, and only skips one that the closure cuts off, from the stop before it or from the end. So with one-way links, keeping an earlier stop can cost later ones that the rider could have reached in its place. The alternative is to keep as many as possible.
-- **Can two crossings be closed at once?** Taken to be no. A detour may use another unreliable crossing, which is marked but has no detour of its own. It may also rejoin the usual ride after the turn-off for a later crossing, so that the rider never passes that alert.
-- **Can one link have two crossings?** Taken to be no, so the map needs a junction between them, even where there's no sign. The alternative is a list of crossings on each link.
+None.
 
 ## Rules that must always hold
 1. I can ride from each junction on my strip to the next: a link joins them, and it's open in my direction.
@@ -19,6 +16,9 @@
 10. No caption runs off the edge of its strip.
 
 ## Other rules
+- The last useful junction is the last one before the crossing from which the shortest way around doesn't go back through a junction that the rider has passed since their last stop. So a ferry ramp at a dead end isn't useful, but the fork that leads to it is. The strip gives no directions back from the ramp to the fork.
+- A stop is binding however far around it is, and one that the usual ride can't reach is a mistake. A detour only skips a stop that the closure cuts off, from the stop before it or from the end. An earlier stop wins over later ones, so with one-way links, keeping it can cost others that the rider could have reached in its place.
+- A lettered detour avoids one crossing, and has no detours of its own. It may use another unreliable crossing, which is marked. It may also rejoin the usual ride after the turn-off for a later crossing, so that the rider never passes that alert.
 - Of equally short ways, a ride takes the link that comes first in the map file.
 - Passing a stop's junction before its turn doesn't count as stopping. A junction that's listed twice in a row is one stop.
 - If a file has a mistake, or any chosen rider's ride is impossible, the first problem is reported and no strips are written. A riders file with no riders is a mistake.
@@ -37,5 +37,5 @@
 - The map doesn't declare its crossings. Two names that are too alike are a mistake even if one is a ferry and the other a bridge, or if nobody rides there. It's reported at the first line that has the second spelling, and the message gives both.
 - In telling whether crossings' names are too alike, a stroke (ø, ł) or any mark on a letter counts as an accent, ĳ, æ and ß as ij, ae and ss, and ² and Ⅱ as 2 and II. An apostrophe such as ʼ or a symbol such as ™ isn't a letter. Any two different names with no letters or digits are too alike.
 - A link joins two different junctions, and is from 1 to 4,294,967,295 whole meters long. Two junctions can have several links between them.
-- A link has at most one crossing. So a crossing's name can't contain a comma, or the word `ferry` or `bridge` in lower case except at its end.
+- A link has at most one crossing, so the map needs a junction between two, even where there's no sign. A crossing's name can't contain a comma, or the word `ferry` or `bridge` in lower case except at its end.
 - `--html` replaces its file, but refuses to replace either input.
