@@ -8,19 +8,24 @@ None.
 2. The distances on my strip add up exactly, to the meter.
 3. A detour never sends me over the crossing that it avoids, even after it has rejoined my usual ride.
 4. Two junctions with the same number are never mixed up, and my strip gives the place name of each.
-5. My ride starts and ends where I said and visits my stops in order, and so does my ride home. A detour makes each stop or says that it skips it.
+5. My ride starts and ends where I said and visits my stops in order, and so does my ride home. With `--closed`, each ride makes every stop in its turn or says that it skips it, or else its strip says that there's no ride. A detour makes each stop of its ride or says that it skips it.
 6. Every unreliable crossing on my ride has a detour that I'm told of in time, or my strip says that there's none. A letter names just one of my detours.
 7. Folding my strip loses nothing, and nothing runs off its edge.
 8. If two crossings' names differ only in case, accents, spaces or punctuation, then either they close together or the map is refused.
-9. Within the limit that README.md gives, no two panels printed from one riders file at one size have the same caption.
+9. Within the limit that README.md gives, no two panels printed from one riders file at one size have the same caption, unless they were printed for different closures. No panel printed with `--closed` has the caption of an everyday one.
 10. No caption runs off the edge of its strip.
+11. No strip printed with `--closed`, whether ride or detour, ever sends me over a closed crossing.
 
 ## Other rules
 - The last useful junction is the last one before the crossing from which the shortest way around doesn't go back through a junction that the rider has passed since their last stop. So a ferry ramp at a dead end isn't useful, but the fork that leads to it is. The strip gives no directions back from the ramp to the fork.
-- A stop is binding however far around it is, and one that the usual ride can't reach is a mistake. A detour only skips a stop that the closure cuts off, from the stop before it or from the end. An earlier stop wins over later ones, so with one-way links, keeping it can cost others that the rider could have reached in its place.
-- A lettered detour avoids one crossing, and has no detours of its own. It may use another unreliable crossing, which is marked. It may also rejoin the usual ride after the turn-off for a later crossing, so that the rider never passes that alert.
+- A stop is binding however far around it is, and one that the ride can't reach with nothing closed is a mistake, even with `--closed`. A detour, or a ride with `--closed`, only skips a stop that the closures cut off, from the last stop kept (or the start) or from the end. An earlier stop wins over later ones, so with one-way links, keeping it can cost others that the rider could have reached in its place.
+- A lettered detour avoids one crossing, besides any that `--closed` names, and has no detours of its own. It may use another unreliable crossing, which is marked. It may also rejoin the usual ride after the turn-off for a later crossing, so that the rider never passes that alert.
 - Of equally short ways, a ride takes the link that comes first in the map file.
-- Passing a stop's junction before its turn doesn't count as stopping. A junction that's listed twice in a row is one stop.
+- Passing a stop's junction before its turn doesn't count as stopping. A junction that's listed twice in a row is one stop, and so is one that has only skipped stops in between.
+- With `--closed`, a ride's strip names each stop that it skips, in riding order, so a junction that's skipped at two turns is named twice. Its detours don't name those stops again, and don't go back for them.
+- With `--closed`, "more than usual" and "less than usual" compare a ride with the everyday one, which makes all its stops. No difference is "0 m more than usual". A detour's distances refer to the ride that it's printed with.
+- A ride for which the closures leave no way gets a strip with only its title and the "Closed" line, and a warning on standard error that names the rider and the ride. It has no detours, and uses no letters.
+- The "Closed" line has the names given to `--closed`, in that order, each once, spelled as the map defines them. A crossing is listed even if its group is too, or if nobody rides there. Every strip gets the line and the star, even if its ride is the same as usual.
 - If a file has a mistake, or any chosen rider's ride is impossible, the first problem is reported and no strips are written. A riders file with no riders is a mistake.
 - A crossing with no detour is marked on the strip at the junction before it, and gets a warning on standard error that names that junction. The exit code is still 0.
 - Consecutive links on one crossing share a detour, unless there's a stop between them. If a ride uses a crossing twice, each trip has its own detour, and the second can't turn off before the first trip.
@@ -33,9 +38,11 @@ None.
 - A rider's number in a caption counts from 1 through the whole riders file, whichever riders `--rider` chooses. The name after it is shortened to the room in that caption, and left out if that's under two columns. The count of panels is dropped only from the captions that it doesn't fit in, so `#2000 work 9/12` is followed by `#2000 work 10`.
 - A line of either file, and so a comment, ends at any of Unicode's line breaks, such as a lone CR or U+2028.
 - 07 and 7 are the same junction number, which is printed as 7.
-- Names of places, crossings and riders are compared without regard to case or to the amount of space between words. They can't contain `#`, or control or invisible characters, and a place name can't contain `:` or `->`.
+- Names of places, crossings, groups and riders are compared without regard to case or to the amount of space between words. They can't contain `#`, or control or invisible characters, and a place's or a group's name can't contain `:` or `->`.
 - The map doesn't declare its crossings. Two names that are too alike are a mistake even if one is a ferry and the other a bridge, or if nobody rides there. It's reported at the first line that has the second spelling, and the message gives both.
-- In telling whether crossings' names are too alike, a stroke (ø, ł) or any mark on a letter counts as an accent, ĳ, æ and ß as ij, ae and ss, and ² and Ⅱ as 2 and II. An apostrophe such as ʼ or a symbol such as ™ isn't a letter. Any two different names with no letters or digits are too alike.
+- It's a mistake at a group's line if the group is empty, if a member isn't a crossing on the map, or if its name is the same as or too like any crossing's or an earlier group's. So a group can't be a member, and a spare comma is a mistake. A crossing can be in several groups, or twice in one. Groups are checked after all the junctions and links.
+- A name that's only like a crossing's or a group's, such as `Zuid-Pont` for `Zuid Pont`, is unknown, both as a member and after `--closed`. Each `--closed` takes one name, and isn't split at commas, since a group's name can have one.
+- In telling whether crossings' or groups' names are too alike, a stroke (ø, ł) or any mark on a letter counts as an accent, ĳ, æ and ß as ij, ae and ss, and ² and Ⅱ as 2 and II. An apostrophe such as ʼ or a symbol such as ™ isn't a letter. Any two different names with no letters or digits are too alike.
 - A link joins two different junctions, and is from 1 to 4,294,967,295 whole meters long. Two junctions can have several links between them.
 - A link has at most one crossing, so the map needs a junction between two, even where there's no sign. A crossing's name can't contain a comma, or the word `ferry` or `bridge` in lower case except at its end.
 - `--html` replaces its file, but refuses to replace either input.
