@@ -102,7 +102,7 @@ test "a mistake is reported with its file and line" with scenarios {
     write_file("empty", "# nobody yet")
     write_file("vague", "rider Ann\nhome 12")
     expect run_command("riders map")
-      == refusal(1, "riders:1: expected 'junction' or 'link', but found 'rider'")
+      == refusal(1, "riders:1: expected 'junction', 'link' or 'group', but found 'rider'")
     expect run_command("map vague") == refusal(
       1,
       "vague:2: several junctions are numbered 12, so write one of: 12 Hembrug, 12 Oostzaan",

@@ -3,25 +3,31 @@
 //     junction 12 Zaandam
 //     link 12 Zaandam <-> 34: 1200 m
 //     link 34 -> 35: 300 m, ferry Hempont
-import ./network { CrossingId, CrossingKind, Length, Link, Network }
+//     group High water: Hempont, IJveer
+import ./network { CrossingId, CrossingKind, Group, Length, Link, Network }
 import ./statements { Statement }
 
 pub fn read(text: Str) -> Network {
-  var network = Network.new(), links = List<Statement>()
+  var network = Network.new(), links = List<Statement>(), groups = List<Statement>()
   for statement in statements.read(text) {
     match statement.keyword {
       "junction" => add_junction(edit network, statement)
       "link" => links.push(statement)
-      else =>
-        fail statement.mistake("expected 'junction' or 'link', but found '{statement.keyword}'")
+      "group" => groups.push(statement)
+      else => fail statement.mistake("expected {keywords}, but found '{statement.keyword}'")
     }
   }
 
   // Links wait for all the junctions, since one further down can make a bare number ambiguous.
   for statement in links { add_link(edit network, statement) }
 
+  // Groups wait for the links, which name the crossings.
+  for statement in groups { add_group(edit network, statement) }
+
   network
 }
+
+const keywords = "'junction', 'link' or 'group'"
 
 fn add_junction(edit network: Network, statement: Statement) {
   (number, some(place)) = statement.split_junction(statement.rest)
@@ -84,4 +90,34 @@ fn add_crossing(edit network: Network, statement: Statement, text: Str) -> Cross
 fn names_another_crossing(name: Str) -> Bool {
   words = name.split_in(ascii_set(" ,;/+&"))
   words[..words.size - 1].any(word => CrossingKind.from_name(word) is not none)
+}
+
+fn add_group(edit network: Network, statement: Statement) {
+  malformed = statement.mistake("expected a group such as 'group High water: Hempont, IJveer'")
+  (heading, some(listed)) = statement.rest.cut(':') else fail malformed
+  name = heading.trim()
+  if name.is_empty() { fail malformed }
+  if name.contains("->") {
+    fail statement.mistake("a group's name can't contain ':' or '->'")
+  }
+
+  if listed.is_empty() {
+    fail statement.mistake("group {name} needs at least one crossing")
+  }
+
+  var members = List<CrossingId>()
+  for member in listed.split(',') {
+    id = network.find_crossing(member.trim())
+      else fail statement.mistake("the map has no crossing named '{member.trim()}'")
+    members.push(id)
+  }
+
+  network.add_group(Group { name, members }) catch clash {
+    other = match clash {
+      :crossing(crossing) => "{crossing}"
+      :group(group) => "group {group.name}"
+    }
+
+    fail statement.mistake("group {name} needs a name that's less like {other}")
+  }
 }

@@ -44,7 +44,7 @@ test "a junction further down makes a bare number ambiguous" {
 }
 
 test "mistakes in a junction" {
-  expect complaint("junktion 5 A") == "expected 'junction' or 'link', but found 'junktion'"
+  expect complaint("junktion 5 A") == "expected 'junction', 'link' or 'group', but found 'junktion'"
   expect complaint("junction 5").starts_with("a junction needs a place name")
   expect complaint("junction -5 A") == "expected a junction's number, but found '-5'"
   expect complaint("junction 012 den  ILP") == "junction 12 den ILP is already on the map"
@@ -168,4 +168,53 @@ test "no accent, space, punctuation or symbol in all of Unicode makes another cr
 test "a typing error isn't guessed at" {
   names: List<Text> = ["Hempont", "Hempond", "Hemptno", "Hemmpont", "Pont 1", "Pont 2", "Pont 01"]
   expect read_crossings(names.map(name => "ferry {name}")).crossings.size == names.size
+}
+
+const river = """
+  link 34 <-> 12 Zaandam: 5 m, ferry Zuid Pont
+  link 34 <-> 12 Zaandam: 5 m, bridge Brug: A->B
+  """
+
+test "a group can be anywhere, and its members are compared like any name" {
+  network = read("""
+    group High  water, or ice : zuid   PONT,Brug: A->B , Zuid Pont  # a comment
+    {junctions}{river}
+    group Storm:Zuid Pont
+    """)
+  expect network.groups == [
+    Group { name: "High water, or ice", members: [0, 1, 0] },
+    Group { name: "Storm", members: [0] },
+  ]
+}
+
+// The group's line comes before the links that name the crossings.
+fn group_complaint(rest: Str) -> Text { complaint("group {rest}\n{river}") }
+
+test "mistakes in a group" {
+  expect group_complaint(each("", "Ice", "Ice Zuid Pont", ": Zuid Pont"))
+    .starts_with("expected a group such as")
+  expect group_complaint("A->B: Zuid Pont") == "a group's name can't contain ':' or '->'"
+  expect group_complaint("I\u{200b}ce: Zuid Pont").contains("invisible")
+  expect group_complaint(each("Ice:", "Ice:  # later")) == "group Ice needs at least one crossing"
+}
+
+test "a group's members have to be crossings on the map" {
+  member = each("", "Zuid Pond", "Zuid-Pont", "ferry Zuid Pont", "Ice", "Oostzaan", "x: Zuid Pont")
+  expect group_complaint("Ice: Zuid Pont, {member}") == "the map has no crossing named '{member}'"
+}
+
+test "a group's name can't be the same as or like a crossing's or an earlier group's" {
+  name = each("Zuid Pont", "ZUID PONT", "Zuid-Pont", "Züidpont")
+  expect group_complaint("{name}: Zuid Pont")
+    == "group {name} needs a name that's less like ferry Zuid Pont"
+
+  second = each("High water", "high WATER", "High-water")
+  expect read(
+    "{junctions}group High water: Zuid Pont\ngroup {second}: Zuid Pont\n{river}"
+  ) fails Mistake {
+    line: 5,
+    message: "group {second} needs a name that's less like group High water",
+  }
+
+  expect group_complaint("Oostzaan: Zuid Pont") == "no mistake"
 }

@@ -26,6 +26,9 @@ pub type CrossingKind = ferry | bridge
 // A crossing can carry several links, such as a bridge's two one-way lanes. They close together.
 pub data Crossing { kind: CrossingKind, name: Text }
 
+// Crossings that can close together, such as all the ferries at high water.
+pub data Group { name: Text, members: List<CrossingId> }
+
 // Which junctions have a number.
 type Owner = only(JunctionId) | several
 
@@ -33,10 +36,12 @@ pub type Network {
   pub readonly junctions: List<Junction> = [],
   pub readonly links: List<Link> = [],
   pub readonly crossings: List<Crossing> = [],
+  pub readonly groups: List<Group> = [],
   links_by_junction: List<List<LinkId>> = [],
   by_name: Map<(Int, Text), JunctionId> = Map(),
   by_number: Map<Int, Owner> = Map(),
   crossings_by_letters: Map<Text, CrossingId> = Map(),
+  groups_by_letters: Map<Text, Size> = Map(),
 }
   claim every id, junction in @junctions { @by_name.get((junction.number, junction.key)) == id }
   claim every name, id in @by_name {
@@ -55,9 +60,15 @@ pub type Network {
   claim every letters, id in @crossings_by_letters {
     id < @crossings.size and letters_of(@crossings[id].name) == letters
   }
+  claim every at, group in @groups { @groups_by_letters.get(letters_of(group.name)) == at }
+  claim every letters, at in @groups_by_letters {
+    at < @groups.size and letters_of(@groups[at].name) == letters
+  }
+  claim every group in @groups { not @crossings_by_letters.has(letters_of(group.name)) }
 
 pub type LookupError = unknown | ambiguous
 pub type EditError = same_junction_twice | other_kind_of_crossing | too_like(CrossingId)
+pub type NameClash = crossing(Crossing) | group(Group)
 
 pub fn Network.new() -> Network { Network {} }
 
@@ -78,6 +89,7 @@ fn letters_of(name: Str) -> Text { spelling.bare(unicode.name_key(name)) }
 // Returns the crossing with this name, which is added if it's new. A new name can't have the same
 // letters and digits as another, since it may be a second spelling of that one.
 pub fn Network.add_crossing(edit self, kind: CrossingKind, name: Str) -> CrossingId {
+  require @groups.is_empty()  // A group's name has to be compared with every crossing's.
   claim if succeeds {
     result < @crossings.size
       and @crossings[result].kind == kind
@@ -96,6 +108,28 @@ pub fn Network.add_crossing(edit self, kind: CrossingKind, name: Str) -> Crossin
   if unicode.name_key(@crossings[id].name) != unicode.name_key(name) { fail EditError.too_like(id) }
   if @crossings[id].kind != kind { fail EditError.other_kind_of_crossing }
   id
+}
+
+// A group's name can't have the same letters and digits as a crossing's or another group's.
+pub fn Network.add_group(edit self, group: Group) {
+  claim if succeeds { @groups == old @groups + [group] }
+
+  letters = letters_of(group.name)
+  if @crossings_by_letters.get(letters) is some(id) { fail NameClash.crossing(@crossings[id]) }
+  if @groups_by_letters.get(letters) is some(at) { fail NameClash.group(@groups[at]) }
+
+  @groups_by_letters[letters] = @groups.size
+  @groups.push(group)
+}
+
+pub fn Network.find_crossing(self, name: Str) -> CrossingId? {
+  claim if result is some(id) { id < @crossings.size }
+  claim every id, crossing in @crossings {
+    (unicode.name_key(crossing.name) == unicode.name_key(name)) == (result == id)
+  }
+
+  id = try @crossings_by_letters.get(letters_of(name))
+  if unicode.name_key(@crossings[id].name) == unicode.name_key(name) { id } else { none }
 }
 
 pub fn Network.add_link(edit self, link: Link) {
