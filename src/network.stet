@@ -132,10 +132,37 @@ pub fn Network.find_crossing(self, name: Str) -> CrossingId? {
   if unicode.name_key(@crossings[id].name) == unicode.name_key(name) { id } else { none }
 }
 
+pub fn Network.find_group(self, name: Str) -> Group? {
+  claim if result is some(found) {
+    @groups.has(found) and unicode.name_key(found.name) == unicode.name_key(name)
+  }
+
+  claim every group in @groups {
+    if unicode.name_key(group.name) == unicode.name_key(name) { result == group }
+  }
+
+  group = @groups[try @groups_by_letters.get(letters_of(name))]
+  if unicode.name_key(group.name) == unicode.name_key(name) { group } else { none }
+}
+
 pub fn Network.add_link(edit self, link: Link) {
   @links_by_junction[link.from].push(@links.size)
   @links_by_junction[link.to].push(@links.size)
   @links.push(link)
+}
+
+// The map as though these crossings' links weren't on it. The other links keep their order, which
+// settles ties between routes.
+pub fn Network.without(self, closed: Set<CrossingId>) -> Network {
+  claim result.junctions == @junctions and result.crossings == @crossings
+  claim result.links == @links.filter(link => not link.is_on(closed))
+
+  var open = Network { ..self, links: [], links_by_junction: List.filled(@junctions.size, []) }
+  for link in @links {
+    if not link.is_on(closed) { open.add_link(link) }
+  }
+
+  open
 }
 
 // The links that start or end at a junction, in the order in which they were added.
@@ -207,4 +234,8 @@ pub fn Link.other_end(self, end: JunctionId) -> JunctionId {
 
 pub fn Link.can_be_ridden_from(self, end: JunctionId) -> Bool {
   end == @from or (end == @to and not @is_one_way)
+}
+
+pub fn Link.is_on(self, crossings: Set<CrossingId>) -> Bool {
+  @crossing is some(id) and crossings.has(id)
 }
