@@ -43,7 +43,7 @@ pub spec fn accounts_for_stops(usual: [Visit], detour: Detour) -> Bool {
 }
 
 // Whether dealing out the stops, each to one of two piles, can give these piles.
-spec fn is_split(stops: [JunctionId], kept: [JunctionId], skipped: [JunctionId]) -> Bool {
+pub spec fn is_split(stops: [JunctionId], kept: [JunctionId], skipped: [JunctionId]) -> Bool {
   // No stop is lost.
   claim if result {
     every stop in stops { kept.has(stop) or skipped.has(stop) }
@@ -99,7 +99,7 @@ pub fn find(network: Network, usual: [Visit], far_side: Size, crossing: Crossing
 
 // Returns the stops to keep and those to skip. They're kept in order, as long as the rider can get
 // to each, and from there to the end.
-fn sort_out_stops(
+pub fn sort_out_stops(
   network: Network,
   start: JunctionId,
   stops: [JunctionId],
@@ -121,7 +121,7 @@ fn sort_out_stops(
   (kept, skipped)
 }
 
-fn can_reach(network: Network, from: JunctionId, to: JunctionId, obstacles: Obstacles) -> Bool {
+pub fn can_reach(network: Network, from: JunctionId, to: JunctionId, obstacles: Obstacles) -> Bool {
   search.toward(network, to, [from], obstacles).meters_from(from) is not none
 }
 

@@ -1,13 +1,17 @@
 // One ride of a commute: its usual route, and what to do at each crossing if that's closed.
-import ./detour { Detour, accounts_for_stops, gets_around }
-import ./network { CrossingId, Network }
+import ./detour { Detour, accounts_for_stops, gets_around, is_split }
+import ./network { CrossingId, JunctionId, Network }
 import ./riders { Itinerary }
 import ./route { Visit, crosses, is_true_to_map, stops_at, stops_of, without_repeats }
+import ./search { Obstacles }
 
 // One trip over a crossing, whose first link leads to the position `far_side` of the usual route.
 pub data Passage { crossing: CrossingId, far_side: Size, detour: Detour? }
 
 pub data Ride { route: List<Visit>, passages: List<Passage> }
+
+// The ride that takes an everyday one's place on a day with closures.
+pub data Diversion { ride: Ride, skipped_stops: List<JunctionId> }
 
 // All that a planned ride promises. It takes the route that the itinerary asks for, and each trip
 // over a crossing has one passage.
@@ -20,7 +24,7 @@ pub spec fn is_planned(network: Network, itinerary: Itinerary, ride: Ride) -> Bo
     }
 }
 
-spec fn keeps_to(network: Network, itinerary: Itinerary, usual: [Visit]) -> Bool {
+pub spec fn keeps_to(network: Network, itinerary: Itinerary, usual: [Visit]) -> Bool {
   is_true_to_map(network, usual)
     and usual[0].junction == itinerary.start
     and usual[0].meters == 0
@@ -91,4 +95,33 @@ pub fn plan(network: Network, itinerary: Itinerary) -> Ride {
   }
 
   Ride { route: usual, passages }
+}
+
+// The diversion has the itinerary's ends, and each stop is either made in its turn or skipped.
+pub spec fn is_diverted(open: Network, itinerary: Itinerary, diversion: Diversion) -> Bool {
+  any reduced: Itinerary {
+    reduced.start == itinerary.start
+      and reduced.end == itinerary.end
+      and is_split(without_repeats(itinerary.stops), reduced.stops, diversion.skipped_stops)
+      and is_planned(open, reduced, diversion.ride)
+  }
+}
+
+// Plans the ride on what's left of the map, without the stops that are cut off. Returns none if
+// there's no way from its start to its end.
+pub fn divert(open: Network, itinerary: Itinerary) -> Diversion? {
+  claim if result is some(diversion) { is_diverted(open, itinerary, diversion) }
+
+  start = itinerary.start
+  end = itinerary.end
+  if not detour.can_reach(open, start, end, Obstacles {}) { return none }
+
+  var stops = copy itinerary.stops
+  stops.dedup()
+  (kept, skipped_stops) = detour.sort_out_stops(open, start, stops, end, Obstacles {})
+  ride = plan(open, Itinerary { start, stops: kept, end }) catch _ {
+    panic("each of these stops was found to be within reach")
+  }
+
+  Diversion { ride, skipped_stops }
 }

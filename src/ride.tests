@@ -92,6 +92,10 @@ fn model(links: [Link], usual: [Visit], passage: Passage) -> Outcome? {
 // Returns the outcomes, so that a test can see which kinds it has covered.
 fn compare_with_model(network: Network, itinerary: Itinerary) -> List<Outcome?> {
   ride = plan(network, itinerary) catch _ { return [] }
+  compare_detours(network, ride)
+}
+
+fn compare_detours(network: Network, ride: Ride) -> List<Outcome?> {
   for at, visit in ride.route {
     crossing = network.links[visit.link else continue].crossing else continue
     passage =
@@ -120,17 +124,20 @@ test "detours match a slow model" (
 }
 
 // Generated maps are often too sparse for a ride, so these have enough links for every outcome.
+fn well_connected(edit rng: random.Rng) -> List<Sketch> {
+  List.filled_by(8 + rng.below(8), _ => Sketch {
+    from: rng.below(corners),
+    to: rng.below(corners),
+    meters: u32(1 + rng.below(3)),
+    is_one_way: rng.below(3) == 0,
+    surface: Surface.all[rng.below(4)],
+  })
+}
+
 test "detours match a slow model on well-connected maps" {
   var rng = random.new(7), outcomes = List<Outcome?>()
   for _ in 0..1500 {
-    sketches = List.filled_by(8 + rng.below(8), _ => Sketch {
-      from: rng.below(corners),
-      to: rng.below(corners),
-      meters: u32(1 + rng.below(3)),
-      is_one_way: rng.below(3) == 0,
-      surface: Surface.all[rng.below(4)],
-    })
-
+    sketches = well_connected(edit rng)
     stops = List.filled_by(rng.below(4), _ => JunctionId(rng.below(corners)))
     outcomes.append(compare_with_model(map_from(sketches), Itinerary { start: 0, stops, end: 1 }))
   }
@@ -139,4 +146,94 @@ test "detours match a slow model on well-connected maps" {
   expect outcomes.count(each => each is some(found) and found.skipped.size > 0) > 100
   expect outcomes.count(each => each is some(found) and found.stops.size > 0) > 100
   expect outcomes.count(each => each is some(found) and found.leaves_at > 0) > 100
+}
+
+// The ride from 1 to 9, when the map's first crossing is closed.
+fn diverted(links: [Str], stops: List<JunctionId>) -> Text {
+  open = map_of(links).without(Set.of([CrossingId(0)]))
+  diversion = divert(open, Itinerary { start: 1, stops, end: 9 }) else return "none"
+  "{outline(diversion.ride.route)} skips {diversion.skipped_stops}"
+}
+
+test "a diversion skips a stop on an island, once for each of its turns" {
+  links: List<Str> = ["1 <-> 2: 10 m", "2 <-> 3: 10 m, ferry Pont", "2 <-> 9: 10 m"]
+  expect diverted(links, [3, 3]) == "1@0 2@10 9@20 skips [3]"
+  expect diverted(links, [3, 2, 3]) == "1@0 2*@10 9@20 skips [3, 3]"
+  expect diverted(links, [2, 3, 2]) == "1@0 2*@10 9@20 skips [3]"
+}
+
+test "a diversion skips a stop that would strand the rider, and has no way to an island" {
+  expect diverted(["1 -> 2: 10 m", "2 <-> 9: 10 m, ferry Pont", "1 <-> 9: 99 m"], [2])
+    == "1@0 9@99 skips [2]"
+  expect diverted(["1 <-> 2: 10 m", "2 <-> 9: 10 m, ferry Pont"], [2]) == "none"
+}
+
+test "on a diversion, an earlier stop wins over later ones" {
+  links: List<Str> = [
+    "1 <-> 2: 1 m, ferry Pont",
+    "1 -> 3: 1 m",
+    "3 -> 4: 1 m",
+    "4 -> 2: 1 m",
+    "2 -> 9: 1 m",
+  ]
+  expect diverted(links, [2, 3, 4]) == "1@0 3@1 4@2 2*@3 9@4 skips [3, 4]"
+}
+
+// Checks a diversion against the rules of NOTES.md, worked out slowly on a map that never had the
+// closed links.
+fn compare_diversion(sketches: [Sketch], closed: [CrossingId], itinerary: Itinerary) -> Diversion? {
+  surfaces = closed.map(id => [Surface.ferry, Surface.bridge][id])
+  bare = map_from(sketches.filter(sketch => not surfaces.has(sketch.surface)))
+  found = divert(map_from(sketches).without(Set.of(closed)), itinerary)
+  expect (found is none) == (shortest(bare.links, itinerary.start, itinerary.end) is none)
+  diversion = try found
+
+  var kept = List<JunctionId>(), skipped = List<JunctionId>(), meters = 0
+  for turn, stop in itinerary.stops {
+    if turn > 0 and itinerary.stops[turn - 1] == stop { continue }
+    there = shortest(bare.links, kept.last() else itinerary.start, stop)
+    if there is some(leg) and shortest(bare.links, stop, itinerary.end) is not none {
+      kept.push(stop)
+      meters += leg
+    } else {
+      skipped.push(stop)
+    }
+  }
+
+  expect diversion.skipped_stops == skipped
+  expect shortest(bare.links, kept.last() else itinerary.start, itinerary.end)
+    == end_of(diversion.ride.route).meters - meters
+  expect diversion.ride == plan(bare, Itinerary { ..itinerary, stops: kept })
+  _ = compare_detours(bare, diversion.ride)
+  diversion
+}
+
+test "diversions match a slow model" (
+  sketches: List<Sketch>,
+  start: Corner,
+  stops: List<Corner>,
+  end: Corner,
+) {
+  closed: List<CrossingId> = each([0], [1], [0, 1])
+  _ = compare_diversion(sketches, closed, Itinerary {
+    start,
+    stops: stops.map(stop => JunctionId(stop)),
+    end,
+  })
+}
+
+test "diversions match a slow model on well-connected maps" {
+  var rng = random.new(8), found = List<Diversion?>()
+  for _ in 0..1500 {
+    sketches = well_connected(edit rng)
+    closed = List.filled_by(1 + rng.below(2), _ => CrossingId(rng.below(2)))
+    stops = List.filled_by(rng.below(5), _ => JunctionId(rng.below(corners)))
+    found.push(compare_diversion(sketches, closed, Itinerary { start: 0, stops, end: 1 }))
+  }
+
+  diversions = found.filter_map(each => each)
+  expect found.size - diversions.size > 100
+  expect diversions.count(each => each.skipped_stops.size > 0) > 100
+  expect diversions.count(each => each.ride.passages.any(passage => passage.detour is not none))
+    > 100
 }
