@@ -27,8 +27,8 @@ spec fn describe_both(
   is_ride_of(network, rider, :to_work, to_work)
     and is_ride_of(network, rider, :to_home, to_home)
     and letters_used < strips.size
-    and describe(network, rider, :to_work, to_work, 0, strips[..letters_used + 1])
-    and describe(network, rider, :to_home, to_home, letters_used, strips[letters_used + 1..])
+    and describe(network, rider, :to_work, to_work, 0, none, strips[..letters_used + 1])
+    and describe(network, rider, :to_home, to_home, letters_used, none, strips[letters_used + 1..])
 }
 
 spec fn is_ride_of(network: Network, rider: Rider, direction: Direction, planned: Ride) -> Bool {
@@ -69,6 +69,7 @@ pub fn plan(network: Network, rider: Rider) -> Commute {
     rider.itinerary(:to_work),
     to_work,
     0,
+    none,
     there,
     there + back,
   )
@@ -79,6 +80,7 @@ pub fn plan(network: Network, rider: Rider) -> Commute {
     rider.itinerary(:to_home),
     to_home,
     there.size - 1,
+    none,
     back,
     there + back,
   )

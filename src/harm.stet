@@ -4,7 +4,7 @@ import ./network { CrossingId, Network, crossing_names_differ }
 import ./ride { Ride, is_planned }
 import ./riders { Direction, Itinerary, Rider }
 import ./route { Visit, avoids }
-import ./strip { Entry, Strip }
+import ./strip { Entry, Notice, Strip }
 import ./strip_rules { alert_position, describe, full_name, letter_of, shows, with_detours }
 
 // Every crossing that's marked on `usual` has an alert at an earlier junction.
@@ -48,11 +48,12 @@ pub proof fn rider_is_warned(
   itinerary: Itinerary,
   planned: Ride,
   letters_used: Int,
+  notice: Notice?,
   own: [Strip],
   all: [Strip],
 ) {
   require is_planned(network, itinerary, planned)
-  require describe(network, rider, direction, planned, letters_used, own)
+  require describe(network, rider, direction, planned, letters_used, notice, own)
   require every each in own { all.has(each) }
   claim warns_in_time(network, own[0], all)
 
@@ -71,7 +72,7 @@ pub proof fn rider_is_warned(
         == with_detours(planned.passages[..i]) + [passage] + with_detours(planned.passages[i + 1..])
       prove with_detours(planned.passages).get(earlier) == passage
       spec lettered = own[earlier + 1]
-      prove lettered.label == letter_of(planned.passages, letters_used, i)
+      prove lettered.label == letter_of(planned.passages, letters_used, notice, i)
       mark_is_absent(network, around.route, lettered.entries, passage.crossing)
       prove leads_around(
         lettered,

@@ -1,12 +1,12 @@
 // What each of a rider's strips says, before it's fitted to a width.
 import ./detour { Detour }
-import ./network { Network }
+import ./network { JunctionId, Network }
 import ./ride { Passage, Ride, is_prepared }
 import ./riders { Direction, Rider }
 import ./route { Visit, end_of, is_true_to_map }
 import ./strip_rules {
-  adds_up, alert_position, alert_text, describe, is_detour_strip, is_usual_strip, letter_for,
-  letter_of, shows, shows_visit, skip_text, with_detours,
+  adds_up, alert_position, alert_text, describe, is_detour_strip, is_no_ride_strip, is_usual_strip,
+  letter_for, letter_of, shows, shows_visit, skip_text, star_for, with_detours,
 }
 
 pub type Style = title | plain | place | crossing | alert
@@ -33,6 +33,10 @@ pub data Strip {
   entries: List<Entry>,
   ending: List<Note>,
 }
+
+// What a ride's strips add on a day with closures. `everyday_meters` is the length of the same ride
+// with nothing closed.
+pub data Notice { closed: List<Text>, skipped_stops: List<JunctionId>, everyday_meters: Int }
 
 fn entries_of(network: Network, route: [Visit], alerts_at: fn(Size) -> List<Text>) -> List<Entry> {
   claim shows(network, route, result)
@@ -76,31 +80,34 @@ pub fn for_ride(
   direction: Direction,
   ride: Ride,
   letters_used: Size,
+  notice: Notice? = none,
 ) -> List<Strip> {
   proved require is_true_to_map(network, ride.route)
   proved require every passage in ride.passages { is_prepared(network, ride.route, passage) }
-  claim describe(network, rider, direction, ride, letters_used, result)
+  claim describe(network, rider, direction, ride, letters_used, notice, result)
 
   var lettered = List<(Passage, Text)>(), detours = List<Strip>()
   for done, passage in ride.passages {
     invariant lettered.size == done and every i, (each, name) in lettered {
-      each == ride.passages[i] and name == letter_of(ride.passages, letters_used, i)
+      each == ride.passages[i] and name == letter_of(ride.passages, letters_used, notice, i)
     }
 
     invariant detours.size == with_detours(ride.passages[..done]).size
     invariant every i, each in with_detours(ride.passages[..done]) {
-      detours[i].label == letter_for(letters_used + i)
-        and is_detour_strip(network, rider, direction, ride.route, each, detours[i])
+      detours[i].label == letter_for(letters_used + i) + star_for(notice)
+        and is_detour_strip(network, rider, direction, ride.route, each, notice, detours[i])
     }
 
-    name = letter(letters_used + detours.size)
+    name = starred(letter(letters_used + detours.size), notice)
     lettered.push((passage, name))
     if passage.detour is some(around) {
-      detours.push(detour_strip(network, rider, direction, ride.route, passage, around, name))
+      detours.push(
+        detour_strip(network, rider, direction, ride.route, passage, around, name, notice)
+      )
     }
   }
 
-  [usual_strip(network, rider, direction, ride.route, lettered)] + detours
+  [usual_strip(network, rider, direction, ride.route, lettered, notice)] + detours
 }
 
 fn usual_strip(
@@ -109,9 +116,10 @@ fn usual_strip(
   direction: Direction,
   usual: [Visit],
   lettered: [(Passage, Text)],
+  notice: Notice?,
 ) -> Strip {
   proved require is_true_to_map(network, usual)
-  claim is_usual_strip(network, rider, direction, usual, result)
+  claim is_usual_strip(network, rider, direction, usual, notice, result)
   claim every (passage, name) in lettered {
     if result.entries.get(alert_position(passage)) is some(entry) {
       any text in entry.alerts { text == alert_text(network, passage, name) }
@@ -126,17 +134,46 @@ fn usual_strip(
     }
   }
 
+  meters = end_of(usual).meters
+  var heading: List<Note> = [
+    Note { style: :title, text: "{rider.name}: {direction.title}, {meters} m" },
+  ]
+  var ending: List<Note> = [Note { style: :title, text: "Arrive {direction.arrival}" }]
+  if notice is some(changes) {
+    heading.push(closed_note(changes.closed))
+    heading.append(skip_notes(network, changes.skipped_stops))
+    ending.push(Note {
+      style: :plain,
+      text: "{difference(meters - changes.everyday_meters)} than usual",
+    })
+  }
+
   Strip {
     rider: rider.name,
     rider_number: rider.number,
-    label: direction.destination,
-    heading: [
-      Note { style: :title, text: "{rider.name}: {direction.title}, {end_of(usual).meters} m" },
-    ],
+    label: starred(direction.destination, notice),
+    heading,
     entries: entries_of(network, usual, at => {
       lettered.filter_map(((passage, name)) => alert(network, passage, name, at))
     }),
-    ending: [Note { style: :title, text: "Arrive {direction.arrival}" }],
+    ending,
+  }
+}
+
+// The strip for a ride that the closures leave no way for.
+pub fn for_no_ride(rider: Rider, direction: Direction, closed: [Text]) -> Strip {
+  claim is_no_ride_strip(rider, direction, closed, result)
+
+  Strip {
+    rider: rider.name,
+    rider_number: rider.number,
+    label: "{direction.destination}*",
+    heading: [
+      Note { style: :title, text: "{rider.name}: no {direction.title}" },
+      closed_note(closed),
+    ],
+    entries: [],
+    ending: [],
   }
 }
 
@@ -161,18 +198,17 @@ fn detour_strip(
   passage: Passage,
   around: Detour,
   name: Str,
+  notice: Notice?,
 ) -> Strip {
   proved require passage.detour == around and is_true_to_map(network, around.route)
-  claim result.label == name and is_detour_strip(network, rider, direction, usual, passage, result)
+  claim result.label == name
+    and is_detour_strip(network, rider, direction, usual, passage, notice, result)
 
   crossing = network.crossings[passage.crossing]
-  var heading: List<Note> = [
-    Note { style: :title, text: "{rider.name}: detour {name}" },
-    Note { style: :plain, text: "On the {direction.title}, if {crossing} is closed" },
-  ]
-  for stop in around.skipped_stops {
-    heading.push(Note { style: :alert, text: "Skips the stop at {network.junctions[stop]}" })
-  }
+  var heading: List<Note> = [Note { style: :title, text: "{rider.name}: detour {name}" }]
+  if notice is some(changes) { heading.push(closed_note(changes.closed)) }
+  heading.push(Note { style: :plain, text: "On the {direction.title}, if {crossing} is closed" })
+  heading.append(skip_notes(network, around.skipped_stops))
 
   rejoined = usual[around.rejoins_at].meters
   extra = end_of(around.route).meters - rejoined
@@ -182,7 +218,6 @@ fn detour_strip(
     "Rejoin the {direction.title} at {rejoined} m"
   }
 
-  difference = if extra < 0 { "{-extra} m less" } else { "{extra} m more" }
   Strip {
     rider: rider.name,
     rider_number: rider.number,
@@ -191,9 +226,26 @@ fn detour_strip(
     entries: entries_of(network, around.route, _ => []),
     ending: [
       Note { style: :title, text: next },
-      Note { style: :plain, text: "{end_of(usual).meters + extra} m in all, {difference}" },
+      Note { style: :plain, text: "{end_of(usual).meters + extra} m in all, {difference(extra)}" },
     ],
   }
+}
+
+fn closed_note(closed: [Text]) -> Note {
+  Note { style: :alert, text: "Closed: {closed.join(", ")}" }
+}
+
+fn skip_notes(network: Network, stops: [JunctionId]) -> List<Note> {
+  stops.map(stop => Note { style: :alert, text: "Skips the stop at {network.junctions[stop]}" })
+}
+
+fn difference(extra: Int) -> Text {
+  if extra < 0 { "{-extra} m less" } else { "{extra} m more" }
+}
+
+// The star keeps a strip for a day with closures from being taken for an everyday one.
+fn starred(label: Str, notice: Notice?) -> Text {
+  if notice is none { label } else { "{label}*" }
 }
 
 // A, B and so on to Z, and then AA, AB and so on.

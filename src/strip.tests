@@ -8,9 +8,10 @@ fn strips(
   start: JunctionId,
   stops: List<JunctionId>,
   end: JunctionId,
+  notice: Notice? = none,
 ) -> List<Strip> {
   rider = Rider { name: "Ann", number: 1, home: start, work: end }
-  for_ride(network, rider, :to_work, ride.plan(network, Itinerary { start, stops, end }), 0)
+  for_ride(network, rider, :to_work, ride.plan(network, Itinerary { start, stops, end }), 0, notice)
 }
 
 fn texts(notes: [Note]) -> List<Text> { notes.map(note => note.text) }
@@ -66,6 +67,40 @@ test "a detour names the stop that it skips, and can be the shorter ride" {
 
   // The usual ride is back at junction 1 after 20 m, and the rest is the same.
   expect texts(island.ending) == ["Rejoin the ride to work at 20 m", "5 m in all, 20 m less"]
+}
+
+test "on a day with closures, a ride and its detour have a star and say what's changed" {
+  network = map_of(["1 <-> 2: 10 m, ferry Pont", "1 <-> 9: 5 m"])
+  notice = Notice { closed: ["Ice", "Brug"], skipped_stops: [7, 3], everyday_meters: 20 }
+  [ride, around] = strips(network, 1, [2], 9, notice) else panic("the first trip has a detour")
+  expect (ride.label, around.label) == ("work*", "A*")
+  expect texts(ride.heading) == [
+    "Ann: ride to work, 25 m",
+    "Closed: Ice, Brug",
+    "Skips the stop at 7 Place 7",
+    "Skips the stop at 3 Place 3",
+  ]
+  expect ride.entries[0].alerts == ["Pont closed? Take detour A*"]
+  expect texts(around.heading) == [
+    "Ann: detour A*",
+    "Closed: Ice, Brug",
+    "On the ride to work, if ferry Pont is closed",
+    "Skips the stop at 2 Place 2",
+  ]
+  expect texts(around.ending) == ["Rejoin the ride to work at 20 m", "5 m in all, 20 m less"]
+}
+
+test "a ride on a day with closures is compared with the everyday one" {
+  (everyday_meters, difference) = each((4, "1 m more"), (5, "0 m more"), (6, "1 m less"))
+  notice = Notice { closed: ["Ice"], skipped_stops: [], everyday_meters }
+  expect texts(strips(map_of(["1 <-> 9: 5 m"]), 1, [], 9, notice)[0].ending)
+    == ["Arrive at work", "{difference} than usual"]
+}
+
+test "a strip for no ride has only its title and what's closed" {
+  strip = for_no_ride(Rider { name: "Ann", number: 1, home: 1, work: 9 }, :to_home, ["Ice"])
+  expect strip.label == "home*" and texts(strip.heading) == ["Ann: no ride home", "Closed: Ice"]
+  expect strip.entries.is_empty() and strip.ending.is_empty()
 }
 
 expect [0, 25, 26, 27, 701, 702].map(index => letter(index)) == ["A", "Z", "AA", "AB", "ZZ", "AAA"]

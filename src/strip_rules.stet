@@ -5,7 +5,7 @@ import ./network { CrossingId, JunctionId, Network }
 import ./ride { Passage, Ride }
 import ./riders { Direction, Rider }
 import ./route { Visit }
-import ./strip { Entry, Strip }
+import ./strip { Entry, Note, Notice, Strip }
 
 // The first strip is the usual ride's. Then each detour has one, and they're lettered in order.
 pub spec fn describe(
@@ -14,15 +14,16 @@ pub spec fn describe(
   direction: Direction,
   ride: Ride,
   letters_used: Int,
+  notice: Notice?,
   strips: [Strip],
 ) -> Bool {
   detoured = with_detours(ride.passages)
   strips.size == 1 + detoured.size
-    and is_usual_strip(network, rider, direction, ride.route, strips[0])
-    and has_alerts(network, ride.passages, letters_used, strips[0].entries)
+    and is_usual_strip(network, rider, direction, ride.route, notice, strips[0])
+    and has_alerts(network, ride.passages, letters_used, notice, strips[0].entries)
     and every i, passage in detoured {
-      strips[i + 1].label == letter_for(letters_used + i)
-        and is_detour_strip(network, rider, direction, ride.route, passage, strips[i + 1])
+      strips[i + 1].label == letter_for(letters_used + i) + star_for(notice)
+        and is_detour_strip(network, rider, direction, ride.route, passage, notice, strips[i + 1])
     }
 }
 
@@ -35,18 +36,60 @@ pub spec fn is_usual_strip(
   rider: Rider,
   direction: Direction,
   usual: [Visit],
+  notice: Notice?,
   strip: Strip,
 ) -> Bool {
   end = usual.last() else return false
   strip.rider == rider.name
     and strip.rider_number == rider.number
-    and strip.label == direction.destination
-    and strip.heading.size == 1
+    and strip.label == direction.destination.bytes + star_for(notice)
+    and (match notice {
+      none => strip.heading.size == 1 and strip.ending.size == 1
+      some(changes) => says_what_has_changed(network, changes, end.meters, strip)
+    })
     and strip.heading[0].text == "{rider.name}: {direction.title}, {end.meters} m"
     and shows(network, usual, strip.entries)
     and adds_up(strip.entries)
-    and strip.ending.size == 1
     and strip.ending[0].text == "Arrive {direction.arrival}"
+}
+
+pub spec fn star_for(notice: Notice?) -> [u8] {
+  if notice is none { [] } else { ['*'] }
+}
+
+// What's closed and what's skipped come after the title, and the difference after the arrival.
+spec fn says_what_has_changed(network: Network, notice: Notice, meters: Int, strip: Strip) -> Bool {
+  strip.heading.size == 2 + notice.skipped_stops.size
+    and says_closed(notice.closed, strip.heading[1])
+    and (every i, stop in notice.skipped_stops {
+      strip.heading[2 + i].text == skip_text(network, stop)
+    })
+    and strip.ending.size == 2
+    and (if meters < notice.everyday_meters {
+      strip.ending[1].text == "{notice.everyday_meters - meters} m less than usual"
+    } else {
+      strip.ending[1].text == "{meters - notice.everyday_meters} m more than usual"
+    })
+}
+
+pub spec fn says_closed(closed: [Text], note: Note) -> Bool {
+  note.style == :alert and note.text == "Closed: " + closed.join(", ")
+}
+
+pub spec fn is_no_ride_strip(
+  rider: Rider,
+  direction: Direction,
+  closed: [Text],
+  strip: Strip,
+) -> Bool {
+  strip.rider == rider.name
+    and strip.rider_number == rider.number
+    and strip.label == "{direction.destination}*"
+    and strip.heading.size == 2
+    and strip.heading[0].text == "{rider.name}: no {direction.title}"
+    and says_closed(closed, strip.heading[1])
+    and strip.entries.size == 0
+    and strip.ending.size == 0
 }
 
 // Each passage has its alert, and there are no others.
@@ -54,18 +97,19 @@ pub spec fn has_alerts(
   network: Network,
   passages: [Passage],
   letters_used: Int,
+  notice: Notice?,
   entries: [Entry],
 ) -> Bool {
   (every i, passage in passages {
     entries.get(alert_position(passage)) is some(entry) and any text in entry.alerts {
-      text == alert_text(network, passage, letter_of(passages, letters_used, i))
+      text == alert_text(network, passage, letter_of(passages, letters_used, notice, i))
     }
   })
     and every at, entry in entries {
       every text in entry.alerts {
         any i, passage in passages {
           at == alert_position(passage)
-            and text == alert_text(network, passage, letter_of(passages, letters_used, i))
+            and text == alert_text(network, passage, letter_of(passages, letters_used, notice, i))
         }
       }
     }
@@ -83,9 +127,9 @@ pub spec fn alert_text(network: Network, passage: Passage, letter: [u8]) -> [u8]
 }
 
 // The letter for the detour of `passages[i]`.
-pub spec fn letter_of(passages: [Passage], letters_used: Int, i: Int) -> [u8] {
+pub spec fn letter_of(passages: [Passage], letters_used: Int, notice: Notice?, i: Int) -> [u8] {
   if 0 <= i <= passages.size {
-    letter_for(letters_used + with_detours(passages[..i]).size)
+    letter_for(letters_used + with_detours(passages[..i]).size) + star_for(notice)
   } else {
     []
   }
@@ -113,17 +157,20 @@ pub spec fn is_detour_strip(
   direction: Direction,
   usual: [Visit],
   passage: Passage,
+  notice: Notice?,
   strip: Strip,
 ) -> Bool {
   around = passage.detour else return false
+  reason_at = if notice is none { 1 } else { 2 }
   strip.rider == rider.name
     and strip.rider_number == rider.number
-    and strip.heading.size == 2 + around.skipped_stops.size
+    and strip.heading.size == reason_at + 1 + around.skipped_stops.size
     and strip.heading[0].text == "{rider.name}: detour {strip.label}"
-    and strip.heading[1].text
+    and (if notice is some(changes) { says_closed(changes.closed, strip.heading[1]) })
+    and strip.heading[reason_at].text
       == "On the {direction.title}, if " + full_name(network, passage.crossing) + " is closed"
     and (every i, stop in around.skipped_stops {
-      strip.heading[2 + i].text == skip_text(network, stop)
+      strip.heading[reason_at + 1 + i].text == skip_text(network, stop)
     })
     and shows(network, around.route, strip.entries)
     and adds_up(strip.entries)
