@@ -1,44 +1,88 @@
 // Makes all the strips for one rider: to work, home again, and the detours for both.
+import ./closures { Closures }
 import ./harm { rider_is_warned, warns_in_time }
 import ./network { Network }
-import ./ride { Ride, is_planned }
+import ./ride { Diversion, Ride, is_diverted, is_planned, keeps_to }
 import ./riders { Direction, Itinerary, Rider, is_asked_for }
-import ./strip { Strip }
-import ./strip_rules { describe, with_detours }
+import ./route { Visit, end_of }
+import ./strip { Notice, Strip }
+import ./strip_rules { describe, is_no_ride_strip }
 
-// There's a warning for each crossing that has no detour.
+// The strips for one of a rider's rides, or for both. There's a warning for each crossing that has
+// no detour, and for each ride that the closures leave no way for.
 pub data Commute { strips: List<Strip>, warnings: List<Text> }
 
 pub data Unrideable { message: Text }
 
 // The strips describe the rider's ride to work, and then their ride home.
-pub spec fn is_commute(network: Network, rider: Rider, strips: [Strip]) -> Bool {
-  any to_work: Ride, to_home: Ride { describe_both(network, rider, to_work, to_home, strips) }
-}
-
-spec fn describe_both(
+pub spec fn is_commute(
   network: Network,
+  closures: Closures?,
   rider: Rider,
-  to_work: Ride,
-  to_home: Ride,
   strips: [Strip],
 ) -> Bool {
-  letters_used = with_detours(to_work.passages).size
-  is_ride_of(network, rider, :to_work, to_work)
-    and is_ride_of(network, rider, :to_home, to_home)
-    and letters_used < strips.size
-    and describe(network, rider, :to_work, to_work, 0, none, strips[..letters_used + 1])
-    and describe(network, rider, :to_home, to_home, letters_used, none, strips[letters_used + 1..])
-}
-
-spec fn is_ride_of(network: Network, rider: Rider, direction: Direction, planned: Ride) -> Bool {
-  any itinerary: Itinerary {
-    is_asked_for(rider, direction, itinerary) and is_planned(network, itinerary, planned)
+  any split in 1..strips.size {
+    are_for_ride(network, closures, rider, :to_work, 0, strips[..split])
+      and are_for_ride(network, closures, rider, :to_home, split - 1, strips[split..])
   }
 }
 
-pub fn plan(network: Network, rider: Rider) -> Commute {
-  claim if succeeds { is_commute(network, rider, result.strips) }
+spec fn are_for_ride(
+  network: Network,
+  closures: Closures?,
+  rider: Rider,
+  direction: Direction,
+  letters_used: Int,
+  strips: [Strip],
+) -> Bool {
+  match closures {
+    none => are_everyday(network, rider, direction, letters_used, strips)
+    some(known) => are_diverted(network, known, rider, direction, letters_used, strips)
+  }
+}
+
+spec fn are_everyday(
+  network: Network,
+  rider: Rider,
+  direction: Direction,
+  letters_used: Int,
+  strips: [Strip],
+) -> Bool {
+  any itinerary: Itinerary, planned: Ride {
+    is_asked_for(rider, direction, itinerary)
+      and is_planned(network, itinerary, planned)
+      and describe(network, rider, direction, planned, letters_used, none, strips)
+  }
+}
+
+// The ride is possible with nothing closed. The strips either say that now there's none, or
+// describe its diversion on what's left of the map.
+spec fn are_diverted(
+  network: Network,
+  closures: Closures,
+  rider: Rider,
+  direction: Direction,
+  letters_used: Int,
+  strips: [Strip],
+) -> Bool {
+  any itinerary: Itinerary, everyday: List<Visit> {
+    is_asked_for(rider, direction, itinerary)
+      and keeps_to(network, itinerary, everyday)
+      and ((strips.size == 1 and is_no_ride_strip(rider, direction, closures.names, strips[0]))
+        or any diversion: Diversion, notice: Notice {
+          is_diverted(closures.open, itinerary, diversion)
+            and notice.closed == closures.names
+            and notice.skipped_stops == diversion.skipped_stops
+            and notice.everyday_meters == everyday[everyday.size - 1].meters
+            and describe(
+              closures.open, rider, direction, diversion.ride, letters_used, notice, strips,
+            )
+        })
+  }
+}
+
+pub fn plan(network: Network, rider: Rider, closures: Closures? = none) -> Commute {
+  claim if succeeds { is_commute(network, closures, rider, result.strips) }
 
   // A letter names one detour, and no other strip of the rider's.
   claim if succeeds {
@@ -49,56 +93,85 @@ pub fn plan(network: Network, rider: Rider) -> Commute {
 
   claim if succeeds {
     every usual in result.strips {
-      if usual.label == "work" or usual.label == "home" {
+      if usual.label is "work" | "home" | "work*" | "home*" {
         warns_in_time(network, usual, result.strips)
       }
     }
   }
 
-  to_work = plan_ride(network, rider, :to_work)
-  to_home = plan_ride(network, rider, :to_home)
-  there = strip.for_ride(network, rider, :to_work, to_work, 0)
-  back = strip.for_ride(network, rider, :to_home, to_home, there.size - 1)
-
-  // These are the two rides that is_commute asks for.
-  prove describe_both(network, rider, to_work, to_home, there + back)
-  proof rider_is_warned(
-    network,
-    rider,
-    :to_work,
-    rider.itinerary(:to_work),
-    to_work,
-    0,
-    none,
-    there,
-    there + back,
-  )
-  proof rider_is_warned(
-    network,
-    rider,
-    :to_home,
-    rider.itinerary(:to_home),
-    to_home,
-    there.size - 1,
-    none,
-    back,
-    there + back,
-  )
-
-  Commute {
-    strips: there + back,
-    warnings: warnings(network, rider, :to_work, to_work)
-      + warnings(network, rider, :to_home, to_home),
-  }
+  there = plan_ride(network, closures, rider, :to_work, 0)
+  back = plan_ride(network, closures, rider, :to_home, there.strips.size - 1)
+  Commute { strips: there.strips + back.strips, warnings: there.warnings + back.warnings }
 }
 
-fn plan_ride(network: Network, rider: Rider, direction: Direction) -> Ride {
-  claim if succeeds { is_ride_of(network, rider, direction, result) }
+fn plan_ride(
+  network: Network,
+  closures: Closures?,
+  rider: Rider,
+  direction: Direction,
+  letters_used: Size,
+) -> Commute {
+  claim if succeeds {
+    are_for_ride(network, closures, rider, direction, letters_used, result.strips)
+  }
 
-  ride.plan(network, rider.itinerary(direction)) catch gap {
+  {
+    match closures {
+      none => plan_everyday(network, rider, direction, letters_used)
+      some(known) => plan_diverted(network, known, rider, direction, letters_used)
+    }
+  } catch gap {
     from = network.junctions[gap.from]
     to = network.junctions[gap.to]
     fail Unrideable { message: "{subject(rider, direction)} has no way from {from} to {to}" }
+  }
+}
+
+fn plan_everyday(
+  network: Network,
+  rider: Rider,
+  direction: Direction,
+  letters_used: Size,
+) -> Commute {
+  claim if succeeds {
+    are_everyday(network, rider, direction, letters_used, result.strips)
+  }
+
+  planned = ride.plan(network, rider.itinerary(direction))
+  Commute {
+    strips: strip.for_ride(network, rider, direction, planned, letters_used),
+    warnings: warnings(network, rider, direction, planned),
+  }
+}
+
+// It only fails if the ride is impossible with nothing closed.
+fn plan_diverted(
+  network: Network,
+  closures: Closures,
+  rider: Rider,
+  direction: Direction,
+  letters_used: Size,
+) -> Commute {
+  claim if succeeds {
+    are_diverted(network, closures, rider, direction, letters_used, result.strips)
+  }
+
+  itinerary = rider.itinerary(direction)
+  everyday = route.plan(network, itinerary.start, itinerary.stops, itinerary.end)
+  diversion = ride.divert(closures.open, itinerary) else return Commute {
+    strips: [strip.for_no_ride(rider, direction, closures.names)],
+    warnings: ["the closures leave no way for {subject(rider, direction)}"],
+  }
+
+  notice = Notice {
+    closed: closures.names,
+    skipped_stops: diversion.skipped_stops,
+    everyday_meters: end_of(everyday).meters,
+  }
+
+  Commute {
+    strips: strip.for_ride(closures.open, rider, direction, diversion.ride, letters_used, notice),
+    warnings: warnings(closures.open, rider, direction, diversion.ride),
   }
 }
 

@@ -4,6 +4,7 @@
 import cli
 import io
 import system
+import ./closures { Closures }
 import ./commute { is_commute }
 import ./html_strips
 import ./layout { Format, PanelLength, Width }
@@ -19,6 +20,7 @@ data Options {
   map: cli.File,                   // the junctions, links and crossings
   riders: cli.File,                // each rider's home, work and stops
   rider: List<Text>,               // only this rider's strips
+  closed: List<Text>,              // plan for a day when this crossing or group is closed
   html: cli.File?,                 // save a page to print, in place of showing text
   width: Width = 36,               // a strip's width in millimeters
   panel_length: PanelLength = 80,  // the millimeters between folds
@@ -28,6 +30,7 @@ Options is cli.Cli {
   map as "MAP",
   riders as "RIDERS",
   rider as "--rider NAME",
+  closed as "--closed NAME",
   html as "--html FILE",
   width as "--width MM",
   panel_length as "--panel-length MM"
@@ -80,34 +83,41 @@ fn choose(everyone: [Rider], names: [Text]) -> List<Rider> {
 }
 
 // The strips are those of each rider's commute in turn, and no others.
-spec fn are_commutes(network: Network, chosen: [Rider], strips: [Strip]) -> Bool {
+spec fn are_commutes(network: Network, known: Closures?, chosen: [Rider], strips: [Strip]) -> Bool {
   any each: List<List<Strip>> {
     each.size == chosen.size
       and strips == each.flat_map(own => own)
-      and every i, rider in chosen { is_commute(network, rider, each[i]) }
+      and every i, rider in chosen { is_commute(network, known, rider, each[i]) }
   }
 }
 
-// The strips were planned on the map that was read, for the chosen riders of those that were read.
+// The strips were planned on the map that was read, with the closures that were asked for, and for
+// the chosen riders of those that were read.
 spec fn were_planned(options: Options, strips: [Strip]) -> Bool {
   any map_file.read(_) returned network {
     any riders.read(_, _) returned everyone {
       any choose(among, names) returned chosen {
-        among == everyone and names == options.rider and are_commutes(network, chosen, strips)
+        among == everyone
+          and names == options.rider
+          and any closures.of(map, closed) returned known {
+            map == network
+              and closed == options.closed
+              and are_commutes(network, known, chosen, strips)
+          }
       }
     }
   }
 }
 
-fn plan_all(network: Network, chosen: [Rider]) -> List<Strip> {
-  claim if succeeds { are_commutes(network, chosen, result) }
+fn plan_all(network: Network, known: Closures?, chosen: [Rider]) -> List<Strip> {
+  claim if succeeds { are_commutes(network, known, chosen, result) }
 
   var commutes = List<List<Strip>>()
   for done, rider in chosen {
     invariant commutes.size == done
-      and every i in 0..done { is_commute(network, chosen[i], commutes[i]) }
+      and every i in 0..done { is_commute(network, known, chosen[i], commutes[i]) }
 
-    planned = commute.plan(network, rider) catch e {
+    planned = commute.plan(network, rider, known) catch e {
       fail Failure { trouble: :bad_input, message: e.message }
     }
 
@@ -137,7 +147,14 @@ fn run(options: Options) {
     fail Failure { trouble: :bad_input, message: "{riders_path}: there are no riders" }
   }
 
-  strips = plan_all(network, choose(everyone, options.rider))
+  known = closures.of(network, options.closed) catch e {
+    fail Failure {
+      trouble: :bad_command,
+      message: "the map has no crossing or group named {e.name}",
+    }
+  }
+
+  strips = plan_all(network, known, choose(everyone, options.rider))
   format = Format { width: options.width, panel_length: options.panel_length }
   write(strips, format, page_path) catch e {
     fail Failure { trouble: :lost_output, message: "couldn't write the strips: {e.unquoted()}" }
