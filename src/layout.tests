@@ -139,6 +139,14 @@ test "a caption gives up the name, then the count of panels, and only then is cu
   expect caption(Strip { ..strip_of([]), rider_number: 2000 }, 8, 12, 15) == "#2000 home 9/12"
 }
 
+test "a star takes the room of one digit, and is kept even if the caption is cut" {
+  captions = [20, 200, 20_000, 200_000].map(rider_number => {
+    caption(Strip { ..strip_of([]), rider_number, label: "home*" }, 11, 12, 15)
+  })
+
+  expect captions == ["#20 home* 12/12", "#200 home* 12", "#20000 home* 12", "…00000 home* 12"]
+}
+
 test "a name in a caption is measured in columns" {
   names: List<Text> = ["Rene\u{301}e Ée", "北京北京", "北京北京市"]
   expect names.map(rider => caption(Strip { ..strip_of([]), rider }, 0, 1, 17))

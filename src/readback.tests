@@ -1,6 +1,7 @@
 // Reads back what's drawn, as text and as a page, at any size and with awkward names. What it
 // should say is worked out from the road itself, without any of the program's code.
 import unicode
+import ./closures
 import ./commute
 import ./helpers { captions_in, map_of }
 import ./html_strips
@@ -42,9 +43,10 @@ type Road = List<Spot> where 1 <= it.size <= 8
 // Two names may differ only at their very ends.
 fn place(road: Road, at: Int) -> Text { "{road[at].name.map(part => part.text).join("")}x{at}" }
 
-fn strips_for(road: Road) -> List<Strip> {
+// The map and the riders file. Ann makes any `first_stops` before those on the road.
+fn files_for(road: Road, first_stops: Str = "") -> (Text, Text) {
   names = List.filled_by(road.size, at => "{road[at].sign.number} {place(road, at)}")
-  var map = "", rider = "rider Ann\nhome {names[0]}\nwork {names[road.size - 1]}\n"
+  var map = "", rider = "rider Ann\nhome {names[0]}\nwork {names[road.size - 1]}\n{first_stops}"
   for at, spot in road {
     map.add("junction {names[at]}\n")
     if spot.is_stop { rider.add("stop {names[at]}\n") }
@@ -54,6 +56,11 @@ fn strips_for(road: Road) -> List<Strip> {
     map.add("link {names[at]} <-> {names[at + 1]}: {spot.meters} m{ferry}\n")
   }
 
+  (map, rider)
+}
+
+fn strips_for(road: Road) -> List<Strip> {
+  (map, rider) = files_for(road)
   network = map_file.read(map)
   commute.plan(network, riders.read(rider, network)[0]).strips
 }
@@ -193,6 +200,52 @@ test "long names, long numbers and long distances fit at the extreme sizes" {
   check(road, Format { width: each(32, 33, 34, 36, 190), panel_length: each(40, 43, 80, 240) })
 }
 
+// A group closes the ferry to a stop on an island, and with `has_all` every other ferry too.
+fn check_closed(road: Road, group: Name, has_all: Bool, format: Format) {
+  name = "{group.map(part => part.text).join("")}y"
+  var (map, rider) = files_for(road, "stop 1\n"), is_cut = false
+  map.add("junction 1 Eiland\nlink 1 <-> {road[0].sign.number} {place(road, 0)}: 5 m, ferry Pont\n")
+  map.add("group {name}: Pont")
+  for at, spot in road[..road.size - 1] {
+    if has_all and spot.has_ferry {
+      map.add(", {place(road, at)}")
+      is_cut = true
+    }
+  }
+
+  there = List.filled_by(road.size, at => Int(at))
+  total = road[..road.size - 1].sum(spot => Int(spot.meters))
+  heading = "{total} m ! Closed: {name} ! Skips the stop at 1 Eiland"
+  expected = if is_cut {
+    "Ann: no ride to work ! Closed: {name} Ann: no ride home ! Closed: {name}"
+  } else {
+    "Ann: ride to work, {heading} {ride_wording(road, there)} Arrive at work 10 m less than usual"
+      + "Ann: ride home, {heading} {ride_wording(road, there.reversed())} Arrive home 10 m less than usual"
+  }
+
+  network = map_file.read(map)
+  strips =
+    commute.plan(network, riders.read(rider, network)[0], closures.of(network, [name])).strips
+  expect read_text(text_strips.draw(strips, format), format) == expected.replace(" ", "")
+  expect read_page(html_strips.draw(strips, format), format) == expected.replace(" ", "")
+}
+
+test "with closures, the text and the page say all of a ride, or that there's none" (
+  road: Road,
+  group: Name,
+  has_all: Bool,
+  format: Format,
+) {
+  set_time_limit(120s)
+  check_closed(road, group, has_all, format)
+}
+
+test "what's closed can be longer than a panel, with a ride or without" {
+  spot = Spot { sign: :twelve, name: [:short], meters: 1200, has_ferry: true }
+  format = Format { width: 32, panel_length: 40 }
+  check_closed([spot, spot], List.filled(8, Part.long), each(false, true), format)
+}
+
 // A rider who's listed after `others` that aren't chosen, and rides to and fro `laps` times.
 data Member { name: Name, others: Others, laps: Laps }
 
@@ -200,6 +253,7 @@ type Others = Int where 0 <= it <= 1000
 type Laps = Int where 0 <= it <= 12
 type Group = List<Member> where it.size <= 4
 
+// The everyday strips and a set for a closure are checked together.
 fn check_captions(group: Group, format: Format) {
   var file = "", chosen = List<(Text, Int)>(), listed = 0
   for member in group {
@@ -212,11 +266,17 @@ fn check_captions(group: Group, format: Format) {
     chosen.push((name, listed))
   }
 
-  network = map_of(["1 <-> 2: 5 m", "2 <-> 3: 5 m, ferry Pont", "2 <-> 3: 9 m"])
+  network = map_of([
+    "1 <-> 2: 5 m",
+    "2 <-> 3: 5 m, ferry Pont",
+    "2 <-> 3: 9 m",
+    "3 <-> 4: 5 m, bridge Brug",
+  ])
+  days = [none, closures.of(network, ["Brug"])]
   everyone = riders.read(file, network)
   var seen = Set<Text>()
   for (name, number) in chosen {
-    for strip in commute.plan(network, everyone[number - 1]).strips {
+    for strip in days.flat_map(day => commute.plan(network, everyone[number - 1], day).strips) {
       captions = captions_in(text_strips.draw([strip], format))
       on_page = html_strips.draw([strip], format).split_text("<text class='caption right'").list()
       expect on_page[1..].map(element => content(element)) == captions
