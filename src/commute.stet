@@ -1,6 +1,6 @@
 // Makes all the strips for one rider: to work, home again, and the detours for both.
 import ./closures { Closures }
-import ./harm { rider_is_warned, warns_in_time }
+import ./harm { rider_is_warned, stays_warned, warns_in_time }
 import ./network { Network }
 import ./ride { Diversion, Ride, is_diverted, is_planned, keeps_to }
 import ./riders { Direction, Itinerary, Rider, is_asked_for }
@@ -81,6 +81,10 @@ spec fn are_diverted(
   }
 }
 
+spec fn map_of_the_day(network: Network, closures: Closures?) -> Network {
+  if closures is some(known) { known.open } else { network }
+}
+
 pub fn plan(network: Network, rider: Rider, closures: Closures? = none) -> Commute {
   claim if succeeds { is_commute(network, closures, rider, result.strips) }
 
@@ -94,13 +98,17 @@ pub fn plan(network: Network, rider: Rider, closures: Closures? = none) -> Commu
   claim if succeeds {
     every usual in result.strips {
       if usual.label is "work" | "home" | "work*" | "home*" {
-        warns_in_time(network, usual, result.strips)
+        warns_in_time(map_of_the_day(network, closures), usual, result.strips)
       }
     }
   }
 
   there = plan_ride(network, closures, rider, :to_work, 0)
   back = plan_ride(network, closures, rider, :to_home, there.strips.size - 1)
+  spec map = map_of_the_day(network, closures)
+  proof stays_warned(map, there.strips[0], there.strips, there.strips + back.strips)
+  proof stays_warned(map, back.strips[0], back.strips, there.strips + back.strips)
+
   Commute { strips: there.strips + back.strips, warnings: there.warnings + back.warnings }
 }
 
@@ -113,6 +121,7 @@ fn plan_ride(
 ) -> Commute {
   claim if succeeds {
     are_for_ride(network, closures, rider, direction, letters_used, result.strips)
+      and warns_in_time(map_of_the_day(network, closures), result.strips[0], result.strips)
   }
 
   {
@@ -135,13 +144,13 @@ fn plan_everyday(
 ) -> Commute {
   claim if succeeds {
     are_everyday(network, rider, direction, letters_used, result.strips)
+      and warns_in_time(network, result.strips[0], result.strips)
   }
 
   planned = ride.plan(network, rider.itinerary(direction))
-  Commute {
-    strips: strip.for_ride(network, rider, direction, planned, letters_used),
-    warnings: warnings(network, rider, direction, planned),
-  }
+  strips = strip.for_ride(network, rider, direction, planned, letters_used)
+  proof rider_is_warned(network, rider, direction, planned, letters_used, none, strips)
+  Commute { strips, warnings: warnings(network, rider, direction, planned) }
 }
 
 // It only fails if the ride is impossible with nothing closed.
@@ -154,25 +163,26 @@ fn plan_diverted(
 ) -> Commute {
   claim if succeeds {
     are_diverted(network, closures, rider, direction, letters_used, result.strips)
+      and warns_in_time(closures.open, result.strips[0], result.strips)
   }
 
   itinerary = rider.itinerary(direction)
   everyday = route.plan(network, itinerary.start, itinerary.stops, itinerary.end)
-  diversion = ride.divert(closures.open, itinerary) else return Commute {
-    strips: [strip.for_no_ride(rider, direction, closures.names)],
-    warnings: ["the closures leave no way for {subject(rider, direction)}"],
-  }
+  Diversion { ride: planned, skipped_stops } = ride.divert(closures.open, itinerary)
+    else return Commute {
+      strips: [strip.for_no_ride(rider, direction, closures.names)],
+      warnings: ["the closures leave no way for {subject(rider, direction)}"],
+    }
 
-  notice = Notice {
+  notice: Notice? = Notice {
     closed: closures.names,
-    skipped_stops: diversion.skipped_stops,
+    skipped_stops,
     everyday_meters: end_of(everyday).meters,
   }
 
-  Commute {
-    strips: strip.for_ride(closures.open, rider, direction, diversion.ride, letters_used, notice),
-    warnings: warnings(closures.open, rider, direction, diversion.ride),
-  }
+  strips = strip.for_ride(closures.open, rider, direction, planned, letters_used, notice)
+  proof rider_is_warned(closures.open, rider, direction, planned, letters_used, notice, strips)
+  Commute { strips, warnings: warnings(closures.open, rider, direction, planned) }
 }
 
 fn warnings(network: Network, rider: Rider, direction: Direction, planned: Ride) -> List<Text> {

@@ -40,29 +40,26 @@ spec fn lacks(entries: [Entry], mark: [u8]) -> Bool {
   }
 }
 
-// `own` are the strips of one ride, and `all` are those of both.
+// `own` are the strips of one ride.
 pub proof fn rider_is_warned(
   network: Network,
   rider: Rider,
   direction: Direction,
-  itinerary: Itinerary,
   planned: Ride,
   letters_used: Int,
   notice: Notice?,
   own: [Strip],
-  all: [Strip],
 ) {
-  require is_planned(network, itinerary, planned)
+  require any itinerary: Itinerary { is_planned(network, itinerary, planned) }
   require describe(network, rider, direction, planned, letters_used, notice, own)
-  require every each in own { all.has(each) }
-  claim warns_in_time(network, own[0], all)
+  claim warns_in_time(network, own[0], own)
 
   prove every i, passage in planned.passages {
     warns_of(
       network,
       own[0].entries[alert_position(passage)],
       full_name(network, passage.crossing),
-      all,
+      own,
     )
   } by {
     if passage.detour is some(around) {
@@ -81,6 +78,13 @@ pub proof fn rider_is_warned(
       )
     }
   }
+}
+
+// The other ride's strips take nothing away.
+pub proof fn stays_warned(network: Network, usual: Strip, own: [Strip], all: [Strip]) {
+  require warns_in_time(network, usual, own)
+  require every each in own { all.has(each) }
+  claim warns_in_time(network, usual, all)
 }
 
 proof fn mark_is_absent(network: Network, route: [Visit], entries: [Entry], closed: CrossingId) {

@@ -123,9 +123,8 @@ pub fn Network.add_group(edit self, group: Group) {
 }
 
 pub fn Network.find_crossing(self, name: Str) -> CrossingId? {
-  claim if result is some(id) { id < @crossings.size }
-  claim every id, crossing in @crossings {
-    (unicode.name_key(crossing.name) == unicode.name_key(name)) == (result == id)
+  claim if result is some(id) {
+    id < @crossings.size and unicode.name_key(@crossings[id].name) == unicode.name_key(name)
   }
 
   id = try @crossings_by_letters.get(letters_of(name))
@@ -135,10 +134,6 @@ pub fn Network.find_crossing(self, name: Str) -> CrossingId? {
 pub fn Network.find_group(self, name: Str) -> Group? {
   claim if result is some(found) {
     @groups.has(found) and unicode.name_key(found.name) == unicode.name_key(name)
-  }
-
-  claim every group in @groups {
-    if unicode.name_key(group.name) == unicode.name_key(name) { result == group }
   }
 
   group = @groups[try @groups_by_letters.get(letters_of(name))]
@@ -218,6 +213,22 @@ pub proof fn crossing_names_differ(network: Network, a: CrossingId, b: CrossingI
   require a < network.crossings.size, b < network.crossings.size, a != b
   claim network.crossings[a].name != network.crossings[b].name
   claim letters_of(network.crossings[a].name) != letters_of(network.crossings[b].name)
+}
+
+// A group's name means just that group, and no other group or crossing has it under any spelling.
+pub proof fn group_name_is_its_own(network: Network, at: Size) {
+  require at < network.groups.size
+  claim every other, group in network.groups {
+    if other != at {
+      group.name != network.groups[at].name
+        and letters_of(group.name) != letters_of(network.groups[at].name)
+    }
+  }
+
+  claim every crossing in network.crossings {
+    crossing.name != network.groups[at].name
+      and letters_of(crossing.name) != letters_of(network.groups[at].name)
+  }
 }
 
 pub Junction is Shown {

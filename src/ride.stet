@@ -118,10 +118,18 @@ pub fn divert(open: Network, itinerary: Itinerary) -> Diversion? {
 
   var stops = copy itinerary.stops
   stops.dedup()
+  proof dedup_drops_repeats(itinerary.stops)
+  prove stops == without_repeats(itinerary.stops)
   (kept, skipped_stops) = detour.sort_out_stops(open, start, stops, end, Obstacles {})
-  ride = plan(open, Itinerary { start, stops: kept, end }) catch _ {
-    panic("each of these stops was found to be within reach")
-  }
+  reduced = Itinerary { start, stops: kept, end }
+  ride = plan(open, reduced) catch _ { panic("each of these stops was found to be within reach") }
 
   Diversion { ride, skipped_stops }
+}
+
+proof fn dedup_drops_repeats(stops: [JunctionId]) {
+  decreases stops.size
+  claim stops.deduped() == without_repeats(stops)
+
+  if stops.size > 0 { dedup_drops_repeats(stops[..stops.size - 1]) }
 }
