@@ -27,10 +27,19 @@ spec fn covers(network: Network, name: Text, id: CrossingId) -> Bool {
     or any group in network.groups { group.name == name and group.members.has(id) }
 }
 
+spec fn is_on_map(network: Network, name: Text) -> Bool {
+  (any crossing in network.crossings { crossing.name == name })
+    or any group in network.groups { group.name == name }
+}
+
 // Closes each crossing or group that's named. No names means an ordinary day.
 pub fn of(network: Network, names: [Text]) -> Closures? {
   claim if succeeds { (result is none) == names.is_empty() }
   claim if succeeds and result is some(closures) { apply_to(network, closures) }
+
+  claim if succeeds and result is some(closures) {
+    every each in closures.names { is_on_map(network, each) }
+  }
 
   // It has each name that was given, and no other.
   claim if succeeds and result is some(closures) {
@@ -47,6 +56,7 @@ pub fn of(network: Network, names: [Text]) -> Closures? {
   var spelled = List<Text>(), closed = Set<CrossingId>()
   for done, name in names {
     invariant every id: CrossingId { closed.has(id) == is_closed(network, spelled, id) }
+    invariant every each in spelled { is_on_map(network, each) }
     invariant every given in names[..done] {
       any each in spelled { unicode.name_key(each) == unicode.name_key(tidy(given)) }
     }
@@ -69,6 +79,7 @@ fn tidy(name: Str) -> Text { unicode.words(name).join(" ") }
 fn look_up(network: Network, name: Str) -> Group? {
   claim if result is some(found) {
     unicode.name_key(found.name) == unicode.name_key(name)
+      and is_on_map(network, found.name)
       and every id: CrossingId { found.members.has(id) == covers(network, found.name, id) }
   }
 

@@ -1,6 +1,6 @@
 // Makes all the strips for one rider: to work, home again, and the detours for both.
-import ./closures { Closures }
-import ./harm { rider_is_warned, stays_warned, warns_in_time }
+import ./closures { Closures, apply_to }
+import ./harm { keep_off, rider_is_kept_off, rider_is_warned, stays_warned, warns_in_time }
 import ./network { Network }
 import ./ride { Diversion, Ride, is_diverted, is_planned, keeps_to }
 import ./riders { Direction, Itinerary, Rider, is_asked_for }
@@ -103,6 +103,10 @@ pub fn plan(network: Network, rider: Rider, closures: Closures? = none) -> Commu
     }
   }
 
+  claim if succeeds and closures is some(known) and apply_to(network, known) {
+    keep_off(network, known.names, result.strips)
+  }
+
   there = plan_ride(network, closures, rider, :to_work, 0)
   back = plan_ride(network, closures, rider, :to_home, there.strips.size - 1)
   spec map = map_of_the_day(network, closures)
@@ -122,6 +126,10 @@ fn plan_ride(
   claim if succeeds {
     are_for_ride(network, closures, rider, direction, letters_used, result.strips)
       and warns_in_time(map_of_the_day(network, closures), result.strips[0], result.strips)
+  }
+
+  claim if succeeds and closures is some(known) and apply_to(network, known) {
+    keep_off(network, known.names, result.strips)
   }
 
   {
@@ -166,6 +174,10 @@ fn plan_diverted(
       and warns_in_time(closures.open, result.strips[0], result.strips)
   }
 
+  claim if succeeds and apply_to(network, closures) {
+    keep_off(network, closures.names, result.strips)
+  }
+
   itinerary = rider.itinerary(direction)
   everyday = route.plan(network, itinerary.start, itinerary.stops, itinerary.end)
   Diversion { ride: planned, skipped_stops } = ride.divert(closures.open, itinerary)
@@ -182,6 +194,9 @@ fn plan_diverted(
 
   strips = strip.for_ride(closures.open, rider, direction, planned, letters_used, notice)
   proof rider_is_warned(closures.open, rider, direction, planned, letters_used, notice, strips)
+  proof rider_is_kept_off(
+    network, closures, rider, direction, planned, letters_used, notice, strips,
+  )
   Commute { strips, warnings: warnings(closures.open, rider, direction, planned) }
 }
 

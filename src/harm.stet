@@ -1,5 +1,7 @@
 // What mustn't happen to a rider who has only the strips to go by: coming to a closed ferry or
-// bridge unwarned, or taking its detour and ending up at that same crossing. Only claims use this.
+// bridge unwarned, taking its detour and ending up at that same crossing, or being sent over one
+// that was known to be closed. Only claims use this.
+import ./closures { Closures, apply_to, is_closed }
 import ./network { CrossingId, Network, crossing_names_differ }
 import ./ride { Ride, is_planned }
 import ./riders { Direction, Itinerary, Rider }
@@ -37,6 +39,15 @@ spec fn leads_around(detour: Strip, here: Entry, mark: [u8]) -> Bool {
 spec fn lacks(entries: [Entry], mark: [u8]) -> Bool {
   every entry in entries {
     if entry.crossing is some(other) { other != mark }
+  }
+}
+
+// No strip has the mark of a crossing that `closed` names, by itself or in a group.
+pub spec fn keep_off(network: Network, closed: [Text], strips: [Strip]) -> Bool {
+  every id in 0..network.crossings.size {
+    if is_closed(network, closed, id) {
+      every strip in strips { lacks(strip.entries, full_name(network, id)) }
+    }
   }
 }
 
@@ -85,6 +96,36 @@ pub proof fn stays_warned(network: Network, usual: Strip, own: [Strip], all: [St
   require warns_in_time(network, usual, own)
   require every each in own { all.has(each) }
   claim warns_in_time(network, usual, all)
+}
+
+pub proof fn rider_is_kept_off(
+  network: Network,
+  closures: Closures,
+  rider: Rider,
+  direction: Direction,
+  planned: Ride,
+  letters_used: Int,
+  notice: Notice?,
+  own: [Strip],
+) {
+  require describe(closures.open, rider, direction, planned, letters_used, notice, own)
+  claim if apply_to(network, closures) { keep_off(network, closures.names, own) }
+
+  prove every id in 0..network.crossings.size {
+    if apply_to(network, closures) and is_closed(network, closures.names, id) {
+      every strip in own { lacks(strip.entries, full_name(network, id)) }
+    }
+  } by {
+    prove every link in closures.open.links { link.crossing != id }
+    mark_is_absent(closures.open, planned.route, own[0].entries, id)
+    prove every i, passage in with_detours(planned.passages) {
+      lacks(own[i + 1].entries, full_name(closures.open, id))
+    } by {
+      if passage.detour is some(around) {
+        mark_is_absent(closures.open, around.route, own[i + 1].entries, id)
+      }
+    }
+  }
 }
 
 proof fn mark_is_absent(network: Network, route: [Visit], entries: [Entry], closed: CrossingId) {

@@ -4,8 +4,9 @@
 import cli
 import io
 import system
-import ./closures { Closures }
+import ./closures { Closures, apply_to }
 import ./commute { is_commute }
+import ./harm { keep_off }
 import ./html_strips
 import ./layout { Format, PanelLength, Width }
 import ./map_file
@@ -103,6 +104,7 @@ spec fn were_planned(options: Options, strips: [Strip]) -> Bool {
             map == network
               and closed == options.closed
               and are_commutes(network, known, chosen, strips)
+              and if known is some(today) { keep_off(network, today.names, strips) }
           }
       }
     }
@@ -111,11 +113,17 @@ spec fn were_planned(options: Options, strips: [Strip]) -> Bool {
 
 fn plan_all(network: Network, known: Closures?, chosen: [Rider]) -> List<Strip> {
   claim if succeeds { are_commutes(network, known, chosen, result) }
+  claim if succeeds and known is some(today) and apply_to(network, today) {
+    keep_off(network, today.names, result)
+  }
 
   var commutes = List<List<Strip>>()
   for done, rider in chosen {
     invariant commutes.size == done
       and every i in 0..done { is_commute(network, known, chosen[i], commutes[i]) }
+    invariant if known is some(today) and apply_to(network, today) {
+      every own in commutes { keep_off(network, today.names, own) }
+    }
 
     planned = commute.plan(network, rider, known) catch e {
       fail Failure { trouble: :bad_input, message: e.message }
