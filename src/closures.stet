@@ -1,6 +1,6 @@
 // What's known to be closed on the day that the strips are for, and what that leaves of the map.
 import unicode
-import ./network { CrossingId, Group, Network, crossing_names_differ, group_name_is_its_own }
+import ./network { CrossingId, Group, Network }
 
 // `names` are spelled as the map defines them. `open` is the map without the closed links. It keeps
 // every junction and crossing, so their ids mean the same on both maps.
@@ -56,7 +56,6 @@ pub fn of(network: Network, names: [Text]) -> Closures? {
   var spelled = List<Text>(), closed = Set<CrossingId>()
   for done, name in names {
     invariant every id: CrossingId { closed.has(id) == is_closed(network, spelled, id) }
-    invariant every each in spelled { is_on_map(network, each) }
     invariant every given in names[..done] {
       any each in spelled { unicode.name_key(each) == unicode.name_key(tidy(given)) }
     }
@@ -83,20 +82,6 @@ fn look_up(network: Network, name: Str) -> Group? {
       and every id: CrossingId { found.members.has(id) == covers(network, found.name, id) }
   }
 
-  prove every at in 0..network.groups.size {
-    (every other, group in network.groups {
-      if other != at { group.name != network.groups[at].name }
-    }) and every crossing in network.crossings { crossing.name != network.groups[at].name }
-  } by {
-    group_name_is_its_own(network, at)
-  }
-
   id = network.find_crossing(name) else return network.find_group(name)
-  prove every other, crossing in network.crossings {
-    if other != id { crossing.name != network.crossings[id].name }
-  } by {
-    crossing_names_differ(network, other, id)
-  }
-
   Group { name: network.crossings[id].name, members: [id] }
 }

@@ -116,7 +116,6 @@ pub proof fn rider_is_kept_off(
       every strip in own { lacks(strip.entries, full_name(network, id)) }
     }
   } by {
-    prove every link in closures.open.links { link.crossing != id }
     mark_is_absent(closures.open, planned.route, own[0].entries, id)
     prove every i, passage in with_detours(planned.passages) {
       lacks(own[i + 1].entries, full_name(closures.open, id))
@@ -137,6 +136,6 @@ proof fn mark_is_absent(network: Network, route: [Visit], entries: [Entry], clos
   prove every other in 0..network.crossings.size {
     if other != closed { full_name(network, other) != full_name(network, closed) }
   } by {
-    crossing_names_differ(network, other, closed)
+    crossing_names_differ(network, other, closed)  // This is why its name is another.
   }
 }

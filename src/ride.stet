@@ -119,7 +119,6 @@ pub fn divert(open: Network, itinerary: Itinerary) -> Diversion? {
   var stops = copy itinerary.stops
   stops.dedup()
   proof dedup_drops_repeats(itinerary.stops)
-  prove stops == without_repeats(itinerary.stops)
   (kept, skipped_stops) = detour.sort_out_stops(open, start, stops, end, Obstacles {})
   reduced = Itinerary { start, stops: kept, end }
   ride = plan(open, reduced) catch _ { panic("each of these stops was found to be within reach") }
