@@ -32,3 +32,5 @@ link 46 <-> 05: 330 m, ferry IJveer
 link 46 <-> 53: 4480 m
 link 53 <-> 52: 1350 m, bridge Schellingwouderbrug
 link 52 <-> 05: 4160 m
+
+group High water: Hempont, IJveer
