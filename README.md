@@ -91,7 +91,7 @@ src/strip_rules.stet and src/layout_rules.stet have the exact wording that's pro
 The rest is only tested:
 - That a route or a detour is found whenever there is one and is the shortest, that a detour turns off at the last useful junction, and that a detour or a ride with `--closed` only skips a stop that's cut off from the one before or from the end. So it isn't proved that "No detour" or "no ride" is true. These are compared with a slow model on generated maps. If the search contradicts itself, a check at run time stops the program.
 - That "more than usual" and "less than usual" compare with the everyday strip. It's only proved that they give the exact difference from some ride that makes all the stops with nothing closed.
-- Reading the two files, including a group's members, and picking out the letters and digits of a name. Choosing riders by `--rider`, that `--closed` accepts every name on the map, and that the "Closed" line has them in order and once each. The warnings and the exit codes.
+- Reading the two files, including a group's members, and picking out the letters and digits of a name. Choosing riders by `--rider`, that `--closed` accepts every name on the map whatever its case and spacing, and that the "Closed" line has them in order and once each. The warnings and the exit codes.
 - Where lines break and folds fall, that a line fits the width and a panel's lines fit its length, the captions, and arranging strips on sheets.
 - Drawing the text and the page. src/readback.tests reads both back and measures each line, at generated sizes, with long names and with numbers that are shared and that aren't. It also checks that both have the same captions, and that no two match, within or between the everyday strips and a set for a closure. test/country.py reads back what's printed for 300 riders on a map of 10,000 junctions, with and without closures, and checks it against that map. The page hasn't been tried on a printer.
 
