@@ -1,7 +1,7 @@
 # Notes
 
 ## Open questions about the spec
-None.
+- **What if a short name is also the name in another rider's captions?** The ticket for `short` would give two riders `Jan work 1/2`, which breaks rule 9. The rule wins: every caption of a rider with such a short name begins with their number, even if the name fits, as in `#1 Jan work 1/2`. A rider with no `short` line keeps their captions. The alternative is to refuse the riders file.
 
 ## Rules that must always hold
 1. I can ride from each junction on my strip to the next: a link joins them, and it's open in my direction.
@@ -15,6 +15,8 @@ None.
 9. Within the limit that README.md gives, no two panels printed from one riders file at one size have the same caption, unless they were printed for different closures. No panel printed with `--closed` has the caption of an everyday one.
 10. No caption runs off the edge of its strip.
 11. No strip printed with `--closed`, whether ride or detour, ever sends me over a closed crossing.
+12. My short name changes nothing on my strips but their captions.
+13. A riders file with no `short` line gives the same strips as it did before there were short names.
 
 ## Other rules
 - The last useful junction is the last one before the crossing from which the shortest way around doesn't go back through a junction that the rider has passed since their last stop. So a ferry ramp at a dead end isn't useful, but the fork that leads to it is. The strip gives no directions back from the ramp to the fork.
@@ -36,6 +38,8 @@ None.
 - If a junction's number and distances don't fit side by side, they get a line each, and the page draws no ring.
 - A fold comes between junctions, unless one junction's lines are longer than a panel. A strip that's longer than a sheet comes in pieces, with tabs to glue.
 - A rider's number in a caption counts from 1 through the whole riders file, whichever riders `--rider` chooses. The name after it is shortened to the room in that caption, and left out if that's under two columns. The count of panels is dropped only from the captions that it doesn't fit in, so `#2000 work 9/12` is followed by `#2000 work 10`.
+- A short name is fitted to a caption as a full name is, and needn't be shorter. It has the same characters, and is printed as written, with one space between words. A `short` line with no name, or a rider's second one, is a mistake at that line.
+- A short name is shared if it's another rider's short name, or the full name of a rider who has none. That goes by the whole riders file, whichever riders `--rider` chooses and however many panels their strips have. It also goes by what's printed, so `Jan` and `jan` aren't shared, but it makes no difference whether é was typed as one character or two.
 - A line of either file, and so a comment, ends at any of Unicode's line breaks, such as a lone CR or U+2028.
 - 07 and 7 are the same junction number, which is printed as 7.
 - Names of places, crossings, groups and riders are compared without regard to case or to the amount of space between words. They can't contain `#`, or control or invisible characters, and a place's or a group's name can't contain `:` or `->`.
