@@ -1,6 +1,7 @@
 // Reads the riders' commutes, which look like this:
 //
-//     rider Anneke
+//     rider Anneke de Wit
+//       short Anneke
 //       home 12 Zaandam
 //       stop 34
 //       work 46
@@ -19,6 +20,7 @@ pub data Stop { junction: JunctionId, only: Direction? = none }
 // even those that are only for the ride home.
 pub data Rider {
   name: Text,
+  short_name: Text? = none,
   number: Int,
   home: JunctionId,
   work: JunctionId,
@@ -88,7 +90,7 @@ fn read_rider(number: Int, heading: Statement, details: [Statement], network: Ne
   var stops = List<Stop>()
   for statement in details {
     only: Direction? = match statement.keyword {
-      "home" | "work" => continue
+      "home" | "work" | "short" => continue
       "stop" => none
       "stop-to-work" => :to_work
       "stop-to-home" => :to_home
@@ -98,12 +100,31 @@ fn read_rider(number: Int, heading: Statement, details: [Statement], network: Ne
     stops.push(Stop { junction: statement.find_junction(network, statement.rest), only })
   }
 
+  short_name = read_short_name(heading, details)
   home = read_endpoint("home", heading, details, network)
   work = read_endpoint("work", heading, details, network)
-  Rider { name: heading.rest, number, home, work, stops }
+  Rider { name: heading.rest, short_name, number, home, work, stops }
 }
 
-const keywords = "'rider', 'home', 'work', 'stop', 'stop-to-work' or 'stop-to-home'"
+const keywords = "'rider', 'home', 'work', 'stop', 'stop-to-work', 'stop-to-home' or 'short'"
+
+fn read_short_name(heading: Statement, details: [Statement]) -> Text? {
+  var name: Text? = none
+  for statement in details {
+    if statement.keyword != "short" { continue }
+    if name is not none {
+      fail statement.mistake("{heading.rest} already has a 'short' line")
+    }
+
+    if statement.rest.is_empty() {
+      fail statement.mistake("expected a short name for {heading.rest}, as in 'short Jan'")
+    }
+
+    name = statement.rest
+  }
+
+  name
+}
 
 fn read_endpoint(
   keyword: Str,

@@ -51,3 +51,31 @@ test "a comment ends at a line separator, such as a word processor's soft return
   text = "rider Bram\nhome 1 # by the church\u{2028}stop 2\nwork 3"
   expect read(text, map_of([]))[0].stops == [Stop { junction: 2 }]
 }
+
+test "a short name can be anywhere among a rider's lines, and is only that rider's" {
+  var lines: List<Text> = ["home 1", "stop 2", "work 3"]
+  lines.insert(each(0..4), "short   piet \t B  # as on his bell")
+  expect read("rider Pieter\n{lines.join("\n")}\nrider Bo\nhome 4\nwork 5", map_of([])) == [
+    Rider {
+      name: "Pieter",
+      short_name: "piet B",
+      number: 1,
+      home: 1,
+      work: 3,
+      stops: [Stop { junction: 2 }],
+    },
+    Rider { name: "Bo", number: 2, home: 4, work: 5 },
+  ]
+}
+
+test "mistakes in a short name" {
+  rider = "rider A\nhome 1\nwork 2"
+  expect complaint("{rider}\nshort{each("", " \u{a0}", " #1", "\nshort B")}")
+    == "4: expected a short name for A, as in 'short Jan'"
+  expect complaint("{rider}\nshort B\nshort {each("B", "C", "")}")
+    == "5: A already has a 'short' line"
+  expect complaint("{rider}\nshort B\u{200b}")
+    == "4: the line has a control character or an invisible one"
+  expect complaint("short B\n{rider}") == "1: expected a rider's name, as in 'rider Anneke'"
+  expect complaint("{rider}\nshrot B").ends_with(" or 'short', but found 'shrot'")
+}
