@@ -21,6 +21,7 @@ pub data Stop { junction: JunctionId, only: Direction? = none }
 pub data Rider {
   name: Text,
   short_name: Text? = none,
+  shares_short_name: Bool = false,  // another rider in the file goes by it too
   number: Int,
   home: JunctionId,
   work: JunctionId,
@@ -30,6 +31,8 @@ pub data Rider {
 pub fn Rider.is_named(self, name: Str) -> Bool {
   unicode.name_key(@name) == unicode.name_key(unicode.words(name).join(" "))
 }
+
+pub fn Rider.caption_name(self) -> Str { @short_name else @name }
 
 // Where one of a rider's two rides has to go, with its stops in the order that they're visited.
 pub data Itinerary { start: JunctionId, stops: List<JunctionId>, end: JunctionId }
@@ -83,7 +86,26 @@ pub fn read(text: Str, network: Network) -> List<Rider> {
     at += 1 + count
   }
 
+  mark_shared_short_names(edit riders)
   riders
+}
+
+// Names are compared as they look in print, so it doesn't matter how an accent was typed.
+fn mark_shared_short_names(edit riders: List<Rider>) {
+  names = riders.map(rider => unicode.nfc(rider.caption_name()))
+  shared_names = repeated(names)
+  for at, edit rider in riders {
+    rider.shares_short_name = rider.short_name is not none and shared_names.has(names[at])
+  }
+}
+
+fn repeated(names: [Text]) -> Set<Text> {
+  var seen = Set<Text>(), seen_again = Set<Text>()
+  for name in names {
+    if not seen.add(name) { seen_again.add(name) }
+  }
+
+  seen_again
 }
 
 fn read_rider(number: Int, heading: Statement, details: [Statement], network: Network) -> Rider {
