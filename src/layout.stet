@@ -46,12 +46,12 @@ pub fn panels(strip: Strip, format: Format) -> List<Panel> {
 }
 
 // A shortened name could be another rider's too. So unless the whole name fits in the strip's last
-// caption, which is its longest, each one begins with the rider's number.
+// caption, which is its longest, each one begins with the rider's number. So does each one with a
+// short name that's shared.
 fn caption(strip: Strip, index: Int, count: Int, columns: Int) -> Text {
   position = "{strip.label} {index + 1}/{count}"
-  if unicode.display_width("{strip.rider} {strip.label} {count}/{count}") <= columns {
-    return "{strip.rider} {position}"
-  }
+  name_fits = unicode.display_width("{strip.rider} {strip.label} {count}/{count}") <= columns
+  if name_fits and not strip.needs_number { return "{strip.rider} {position}" }
 
   number = "#{strip.rider_number}"
   nameless = "{number} {position}"

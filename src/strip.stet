@@ -24,10 +24,11 @@ pub data Entry {
   alerts: List<Text>,
 }
 
-// `label` tells a rider's strips apart, in a few letters.
+// `rider` is the name for the captions. `label` tells a rider's strips apart, in a few letters.
 pub data Strip {
   rider: Text,
   rider_number: Int,
+  needs_number: Bool = false,  // even the whole name doesn't say whose strip this is
   label: Text,
   heading: List<Note>,
   entries: List<Entry>,
@@ -149,8 +150,9 @@ fn usual_strip(
   }
 
   Strip {
-    rider: rider.name,
+    rider: rider.caption_name(),
     rider_number: rider.number,
+    needs_number: rider.shares_short_name,
     label: starred(direction.destination, notice),
     heading,
     entries: entries_of(network, usual, at => {
@@ -165,8 +167,9 @@ pub fn for_no_ride(rider: Rider, direction: Direction, closed: [Text]) -> Strip 
   claim is_no_ride_strip(rider, direction, closed, result)
 
   Strip {
-    rider: rider.name,
+    rider: rider.caption_name(),
     rider_number: rider.number,
+    needs_number: rider.shares_short_name,
     label: "{direction.destination}*",
     heading: [
       Note { style: :title, text: "{rider.name}: no {direction.title}" },
@@ -219,8 +222,9 @@ fn detour_strip(
   }
 
   Strip {
-    rider: rider.name,
+    rider: rider.caption_name(),
     rider_number: rider.number,
+    needs_number: rider.shares_short_name,
     label: name,
     heading,
     entries: entries_of(network, around.route, _ => []),

@@ -31,6 +31,13 @@ pub spec fn with_detours(passages: [Passage]) -> [Passage] {
   passages.filter(passage => passage.detour is not none)
 }
 
+// The strip has what its captions need to say whose it is.
+spec fn belongs_to(rider: Rider, strip: Strip) -> Bool {
+  strip.rider == (rider.short_name else rider.name)
+    and strip.rider_number == rider.number
+    and strip.needs_number == rider.shares_short_name
+}
+
 pub spec fn is_usual_strip(
   network: Network,
   rider: Rider,
@@ -40,8 +47,7 @@ pub spec fn is_usual_strip(
   strip: Strip,
 ) -> Bool {
   end = usual.last() else return false
-  strip.rider == rider.name
-    and strip.rider_number == rider.number
+  belongs_to(rider, strip)
     and strip.label == direction.destination.bytes + star_for(notice)
     and (match notice {
       none => strip.heading.size == 1 and strip.ending.size == 1
@@ -82,8 +88,7 @@ pub spec fn is_no_ride_strip(
   closed: [Text],
   strip: Strip,
 ) -> Bool {
-  strip.rider == rider.name
-    and strip.rider_number == rider.number
+  belongs_to(rider, strip)
     and strip.label == "{direction.destination}*"
     and strip.heading.size == 2
     and strip.heading[0].text == "{rider.name}: no {direction.title}"
@@ -162,8 +167,7 @@ pub spec fn is_detour_strip(
 ) -> Bool {
   around = passage.detour else return false
   reason_at = if notice is none { 1 } else { 2 }
-  strip.rider == rider.name
-    and strip.rider_number == rider.number
+  belongs_to(rider, strip)
     and strip.heading.size == reason_at + 1 + around.skipped_stops.size
     and strip.heading[0].text == "{rider.name}: detour {strip.label}"
     and (if notice is some(changes) { says_closed(changes.closed, strip.heading[1]) })
