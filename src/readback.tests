@@ -247,23 +247,42 @@ test "what's closed can be longer than a panel, with a ride or without" {
 }
 
 // A rider who's listed after `others` that aren't chosen, and rides to and fro `laps` times.
-data Member { name: Name, others: Others, laps: Laps }
+data Member { name: Name, short: Alias? = none, others: Others, laps: Laps }
+
+// Short names are often the same as each other, or as some member's full name.
+type Alias = jan | spelled(Name) | full_name_of(u8)
 
 type Others = Int where 0 <= it <= 1000
 type Laps = Int where 0 <= it <= 12
 type Group = List<Member> where it.size <= 4
 
-// The everyday strips and a set for a closure are checked together.
-fn check_captions(group: Group, format: Format) {
-  var file = "", chosen = List<(Text, Int)>(), listed = 0
-  for member in group {
+fn spell(name: Name, ending: Str) -> Text {
+  "{name.map(part => part.text).join("")}{ending}".words().list().join(" ")
+}
+
+// Two names may differ only at their very ends.
+fn full_name(group: Group, at: Int) -> Text { spell(group[at].name, "x{at}") }
+
+fn goes_by(group: Group, at: Int) -> Text {
+  match group[at].short {
+    none => full_name(group, at)
+    some(:jan) => "Jan"
+    some(:spelled(name)) => spell(name, "y")
+    some(:full_name_of(other)) => full_name(group, Int(other) % group.size)
+  }
+}
+
+// Each member's everyday strips, and then their set for a closure.
+fn strips_of(group: Group) -> List<List<Strip>> {
+  var file = "", numbers = List<Int>(), listed = 0
+  for at, member in group {
     for other in 0..member.others { file.add("rider R{listed + other}\nhome 1\nwork 1\n") }
     listed += member.others + 1
+    numbers.push(listed)
 
-    // Two names may differ only at their very ends.
-    name = "{member.name.map(part => part.text).join("")}x{chosen.size}".words().list().join(" ")
-    file.add("rider {name}\nhome 1\n{"stop 2\nstop 1\n".repeat(member.laps)}work 3\n")
-    chosen.push((name, listed))
+    stops = "stop 2\nstop 1\n".repeat(member.laps)
+    file.add("rider {full_name(group, at)}\nhome 1\n{stops}work 3\n")
+    if member.short is not none { file.add("short {goes_by(group, at)}\n") }
   }
 
   network = map_of([
@@ -274,14 +293,28 @@ fn check_captions(group: Group, format: Format) {
   ])
   days = [none, closures.of(network, ["Brug"])]
   everyone = riders.read(file, network)
-  var seen = Set<Text>()
-  for (name, number) in chosen {
-    for strip in days.flat_map(day => commute.plan(network, everyone[number - 1], day).strips) {
+  numbers.map(
+    number => days.flat_map(day => commute.plan(network, everyone[number - 1], day).strips)
+  )
+}
+
+// The everyday strips and a set for a closure are checked together.
+fn check_captions(group: Group, format: Format) {
+  names = List.filled_by(group.size, at => goes_by(group, at))
+  var seen = Set<Text>(), number = 0
+  for index, strips in strips_of(group) {
+    name = names[index]
+    number += group[index].others + 1
+    is_shared = group[index].short is not none and names.count(other => other == name) > 1
+    for strip in strips {
       captions = captions_in(text_strips.draw([strip], format))
       on_page = html_strips.draw([strip], format).split_text("<text class='caption right'").list()
       expect on_page[1..].map(element => content(element)) == captions
-      expect captions.all(caption => caption.starts_with("{name} "))
-        or captions.all(caption => caption.starts_with("#{number} "))
+
+      longest = "{name} {strip.label} {captions.size}/{captions.size}"
+      is_numbered = is_shared or unicode.display_width(longest) > format.columns()
+      start = if is_numbered { "#{number} " } else { "{name} " }
+      expect captions.all(caption => caption.starts_with(start))
 
       for at, caption in captions {
         expect seen.add(caption)
@@ -304,4 +337,26 @@ test "captions tell thousands of riders apart on the smallest strips" {
   name: Name = each([], [Part.short], [Part.long], [Part.wide, Part.wide], [Part.accented])
   group: Group = [0, 8, 88, 1000].map(others => Member { name, others, laps: 12 })
   check_captions(group, Format { width: each(32, 34, 36), panel_length: 40 })
+}
+
+// The lines of the text and of the page, apart from the panels' captions.
+fn all_but_captions(group: Group, format: Format) -> List<Text> {
+  strips = strips_of(group).flatten()
+  var kept = List<Text>(), is_in_panel = false
+  for line in text_strips.draw(strips, format).lines() {
+    if is_in_panel or not line.starts_with("|") { kept.push(line) }
+    is_in_panel = line.starts_with("|")
+  }
+
+  for line in html_strips.draw(strips, format).lines() {
+    if not line.starts_with("<text class='caption right'") { kept.push(line) }
+  }
+
+  kept
+}
+
+test "short names change nothing but the captions" (group: Group, format: Format) {
+  set_time_limit(120s)
+  without: Group = group.map(member => Member { ..member, short: none })
+  expect all_but_captions(group, format) == all_but_captions(without, format)
 }
