@@ -63,14 +63,44 @@ pub fn Rider.itinerary(self, direction: Direction) -> Itinerary {
   }
 }
 
+spec fn goes_by(rider: Rider) -> Str { rider.short_name else rider.name }
+
+// The rider at `at` has a short name, and another rider goes by one that's the same in print.
+spec fn has_namesake(riders: [Rider], at: Int) -> Bool {
+  rider = riders.get(at) else return false
+  short_name = rider.short_name else return false
+  any i, other in riders {
+    i != at and unicode.nfc(goes_by(other)) == unicode.nfc(short_name)
+  }
+}
+
 pub fn read(text: Str, network: Network) -> List<Rider> {
   claim if succeeds {
     every i, rider in result { rider.number == i + 1 }
   }
 
+  claim if succeeds {
+    every i, rider in result { rider.shares_short_name == has_namesake(result, i) }
+  }
+
+  // No two riders are left with just the same name to tell their panels apart.
+  claim if succeeds {
+    every i, later in result {
+      every earlier in result[..i] {
+        goes_by(earlier) != goes_by(later) or earlier.shares_short_name or later.shares_short_name
+      }
+    }
+  }
+
   all = statements.read(text)
   var riders = List<Rider>(), names = Set<Text>(), at = 0
   while at < all.size {
+    invariant every i, rider in riders {
+      rider.number == i + 1
+        and names.has(unicode.name_key(rider.name))
+        and every earlier in riders[..i] { earlier.name != rider.name }
+    }
+
     heading = all[at]
     if heading.keyword != "rider" or heading.rest.is_empty() {
       fail heading.mistake("expected a rider's name, as in 'rider Anneke'")
@@ -92,6 +122,10 @@ pub fn read(text: Str, network: Network) -> List<Rider> {
 
 // Names are compared as they look in print, so it doesn't matter how an accent was typed.
 fn mark_shared_short_names(edit riders: List<Rider>) {
+  claim riders.size == old riders.size and every i, rider in riders {
+    rider == Rider { ..(old riders)[i], shares_short_name: has_namesake(old riders, i) }
+  }
+
   names = riders.map(rider => unicode.nfc(rider.caption_name()))
   shared_names = repeated(names)
   for at, edit rider in riders {
@@ -100,8 +134,22 @@ fn mark_shared_short_names(edit riders: List<Rider>) {
 }
 
 fn repeated(names: [Text]) -> Set<Text> {
+  claim every at, name in names {
+    result.has(name) == any i, other in names { i != at and other == name }
+  }
+
   var seen = Set<Text>(), seen_again = Set<Text>()
-  for name in names {
+  for done, name in names {
+    invariant every each: Text {
+      seen.has(each) == any i in 0..done { names[i] == each }
+    }
+
+    invariant every each: Text {
+      seen_again.has(each) == any i in 0..done {
+        names[i] == each and any j in 0..i { names[j] == each }
+      }
+    }
+
     if not seen.add(name) { seen_again.add(name) }
   }
 
