@@ -54,6 +54,15 @@ A `group` line, anywhere in the map, names crossings that can close together, wi
 
 List the stops in order from home to work. The ride home takes them in reverse, by its own shortest route. A `stop` is for both rides, and `stop-to-work` and `stop-to-home` are for just one.
 
+A rider may have one `short` line, anywhere among their lines, with the name that they go by:
+
+    rider Jan van der Berg
+      short Jan
+      home 68
+      work 15
+
+His captions then read `Jan work 1/2`, `Jan A 1/1` and so on. Titles, warnings and errors keep the full name, and `--rider` takes only that. If his short name is also the name in another rider's captions, his begin with his position in the file, as in `#1 Jan work 1/2`, so that their pieces can't be mixed up. A short name of his own, such as `Jan B`, avoids that.
+
 ## Days when you know what's closed
 
 `--closed NAME` closes a crossing or a whole group, and can be repeated. Case and the amount of space between words don't matter. Every ride and detour is then planned as though the closed links weren't on the map:
@@ -74,7 +83,8 @@ Captions say `work*` and `home*`, and detours are lettered `A*`, `B*` and so on,
 The proofs start from the map and the riders as they were read, and end at the rows of each strip's panels. They're about runs that succeed, so they don't say that a ride is found, or that the program never stops on a bug. They allow for one closed crossing at a time, besides those that `--closed` names, and take names with different letters or digits for different crossings.
 
 These are proved for every map, rider and size:
-- The strips that are handed on to be drawn are, for each chosen rider, the ride from their home to their work, the ride back, and those rides' detours. With `--closed`, a ride's strip may instead say that there's no ride. Each is handed on with its rider's name, and their position among the riders that were read.
+- The strips that are handed on to be drawn are, for each chosen rider, the ride from their home to their work, the ride back, and those rides' detours. With `--closed`, a ride's strip may instead say that there's no ride. Each has its rider's full name in its title. For its captions, it's handed on with their short name, or else their full one, and their position among the riders that were read.
+- A rider's strips are marked to be numbered, even where the name fits, just if they have a short name that another rider in the file goes by too. Of any two riders who go by exactly the same name, at least one is marked. Making the captions from that is only tested.
 - A ride makes just the rider's stops for that direction, in order, and last first on the way home. With `--closed`, it makes each of them in its turn or names it as skipped.
 - With `--closed`, no ride or detour uses a link of a crossing that's named, by itself or in a group, and no strip has such a crossing's mark. Strips are only written if every ride is possible with nothing closed.
 - With `--closed`, every strip has the star, and the "Closed" line after its title. That line has each name that was given, as the map spells it, and no other.
@@ -93,6 +103,6 @@ The rest is only tested:
 - That "more than usual" and "less than usual" compare with the everyday strip. It's only proved that they give the exact difference from some ride that makes all the stops with nothing closed.
 - Reading the two files, including a group's members, and picking out the letters and digits of a name. Choosing riders by `--rider`, that `--closed` accepts every name on the map whatever its case and spacing, and that the "Closed" line has them in order and once each. The warnings and the exit codes.
 - Where lines break and folds fall, that a line fits the width and a panel's lines fit its length, the captions, and arranging strips on sheets.
-- Drawing the text and the page. src/readback.tests reads both back and measures each line, at generated sizes, with long names and with numbers that are shared and that aren't. It also checks that both have the same captions, and that no two match, within or between the everyday strips and a set for a closure. test/country.py reads back what's printed for 300 riders on a map of 10,000 junctions, with and without closures, and checks it against that map. The page hasn't been tried on a printer.
+- Drawing the text and the page. src/readback.tests reads both back and measures each line, at generated sizes, with long names and with numbers that are shared and that aren't. It also checks that both have the same captions, and that no two match, within or between the everyday strips and a set for a closure, even if riders share a short name. It checks that short names change nothing but the captions. test/country.py reads back what's printed for 300 riders on a map of 10,000 junctions, with and without closures, and checks it against that map. The page hasn't been tried on a printer.
 
 NOTES.md has the finer rules.
