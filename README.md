@@ -80,29 +80,45 @@ Captions say `work*` and `home*`, and detours are lettered `A*`, `B*` and so on,
 
 ## What's proved and what's tested
 
-The proofs start from the map and the riders as they were read, and end at the rows of each strip's panels. They're about runs that succeed, so they don't say that a ride is found, or that the program never stops on a bug. They allow for one closed crossing at a time, besides those that `--closed` names, and take names with different letters or digits for different crossings.
+The proofs cover what the strips say, for every map, rider and size, within these limits:
+- They start once the two files are read, and end before the strips are drawn. A line of the map that's misread can still give a wrong strip.
+- They don't cover the captions.
+- They're about runs that succeed, so they don't say that a ride is found, or that the program never stops on a bug.
+- They allow for one closed crossing at a time, besides those that `--closed` names. Names with different letters or digits count as different crossings.
 
-These are proved for every map, rider and size:
-- The strips that are handed on to be drawn are, for each chosen rider, the ride from their home to their work, the ride back, and those rides' detours. With `--closed`, a ride's strip may instead say that there's no ride. Each has its rider's full name in its title. For its captions, it's handed on with their short name, or else their full one, and their position among the riders that were read.
-- A rider's strips are marked to be numbered, even where the name fits, just if they have a short name that another rider in the file goes by too. Of any two riders who go by exactly the same name, at least one is marked. Making the captions from that is only tested.
-- A ride makes just the rider's stops for that direction, in order, and last first on the way home. With `--closed`, it makes each of them in its turn or names it as skipped.
-- With `--closed`, no ride or detour uses a link of a crossing that's named, by itself or in a group, and no strip has such a crossing's mark. Strips are only written if every ride is possible with nothing closed.
-- With `--closed`, every strip has the star, and the "Closed" line after its title. That line has each name that was given, as the map spells it, and no other.
-- Consecutive junctions on a strip are joined by a link that's rideable in that direction. The strip gives that link's meters, and the running distance grows by exactly that.
+Proved of every strip:
+- Consecutive junctions are joined by a link that's rideable in that direction. The strip gives that link's meters, and the running distance grows by exactly that.
 - A ferry or bridge is marked, by its name, on each link that it carries and on no other.
-- Every trip over a crossing on a ride to work or home has an alert before it. That's either at the junction where its detour starts, with that detour's letter, or at the last junction before the crossing, to say that there's none. There are no other alerts, and no two of a rider's strips have the same letter.
-- A detour ends on the ride that it's printed with, beyond the start of its crossing. Neither the detour nor the rest of the ride after it uses that crossing. Its strip has the right distance at which to rejoin, and the right new total.
+- A junction has its place name if its number is shared, if it's a stop, or if it's at either end.
+- The title has the rider's full name, even if they have a short one.
+- Wrapping and folding lose nothing, add nothing and keep the order, apart from spaces.
+
+Proved of rides and detours:
+- Each chosen rider gets the ride from their home to their work, the ride back, those rides' detours, and no other strips.
+- A ride makes just the rider's stops for that direction, in order, and last first on the way home.
+- Each time a ride uses a crossing, there's an alert before it. That's either where the detour starts, with its letter, or at the last junction before the crossing, to say "No detour". No other junction has an alert, so a crossing on a detour has none. No two of a rider's detours have the same letter.
+- A detour ends on its ride, beyond the start of its crossing. Neither the detour nor the rest of the ride uses that crossing. Its strip has the right distance at which to rejoin, and the right new total.
 - Each stop that's still ahead where a detour turns off is either made in its turn, or named on the detour's strip as skipped.
-- Looking up a junction never picks one of several that fit. No two junctions have the same number and place name, and no two names of crossings or groups have the same letters and digits. A junction has its place name on a strip if its number is shared, if it's a stop, or if it's at either end.
-- Apart from spaces, the rows of a strip's panels say all that the strip does and nothing else, in order: each number, distance, whole place name, mark and alert. No panel gets more lines than the layout allows it.
+
+Proved with `--closed`:
+- No ride or detour uses a crossing that's closed, by its own name or by its group's.
+- A ride may leave out stops, but its strip names each of them. Or the strip may say that there's no ride.
+- Every strip has the "Closed" line after its title, with each name that was given, as the map spells it, and no other.
+- Strips are only written if the chosen riders' rides are all possible with nothing closed.
+
+Proved of names:
+- Looking up a junction never picks one of several that fit, and no two junctions have the same number and place name.
+- No two names of crossings or groups have the same letters and digits. Which characters count as the same letter is only tested.
+- The program finds just those short names that another rider in the file goes by too. Numbering their captions is only tested.
 
 src/strip_rules.stet and src/layout_rules.stet have the exact wording that's proved. src/harm.stet states the rules about crossings again, from the strips alone.
 
 The rest is only tested:
-- That a route or a detour is found whenever there is one and is the shortest, that a detour turns off at the last useful junction, and that a detour or a ride with `--closed` only skips a stop that's cut off from the one before or from the end. So it isn't proved that "No detour" or "no ride" is true. These are compared with a slow model on generated maps. If the search contradicts itself, a check at run time stops the program.
-- That "more than usual" and "less than usual" compare with the everyday strip. It's only proved that they give the exact difference from some ride that makes all the stops with nothing closed.
-- Reading the two files, including a group's members, and picking out the letters and digits of a name. Choosing riders by `--rider`, that `--closed` accepts every name on the map whatever its case and spacing, and that the "Closed" line has them in order and once each. The warnings and the exit codes.
-- Where lines break and folds fall, that a line fits the width and a panel's lines fit its length, the captions, and arranging strips on sheets.
-- Drawing the text and the page. src/readback.tests reads both back and measures each line, at generated sizes, with long names and with numbers that are shared and that aren't. It also checks that both have the same captions, and that no two match, within or between the everyday strips and a set for a closure, even if riders share a short name. It checks that short names change nothing but the captions. test/country.py reads back what's printed for 300 riders on a map of 10,000 junctions, with and without closures, and checks it against that map. The page hasn't been tried on a printer.
+- That a route or a detour is found whenever there is one, so that "No detour" and "no ride" are true. That it's the shortest, that a detour turns off at the last useful junction, and that a stop is only skipped if it's cut off from the one before or from the end. These are compared with a slow model on generated maps. If the search contradicts itself, a check at run time stops the program.
+- That "more than usual" and "less than usual" compare with the everyday strip, and that the words "ride to work" and "ride home" are the right way round.
+- Reading the two files, including which crossing a link is on and a group's members. Choosing riders by `--rider`. That `--closed` accepts every name on the map whatever its case and spacing, and that the "Closed" line has them in order and once each. The warnings and the exit codes.
+- The captions: that they have the right name and number, and the star with `--closed`. That no two match, even if riders share a short name, and that short names change nothing else.
+- Where lines break and folds fall, that a line fits the strip's width and a panel's lines fit between its folds, and arranging strips on sheets.
+- Drawing the text and the page. src/readback.tests reads both back at generated sizes, measures each line and compares their captions. test/country.py checks what's printed for 300 riders against a map of 10,000 junctions, with and without closures. The page hasn't been tried in a browser or on a printer.
 
-NOTES.md has the finer rules.
+NOTES.md has the finer rules, and REVIEWS.md has what reviews have found.
