@@ -4,7 +4,7 @@
 
     stet release -o out/strips
     out/strips example/map.txt example/riders.txt --rider Anneke
-    out/strips example/map.txt example/riders.txt --html tmp/strips.html
+    out/strips example/map.txt example/riders.txt --html out/strips.html
     out/strips example/map.txt example/riders.txt --closed "High water"
 
 Without `--html`, it shows the strips as text. Each junction has the distance from the one before, and the running distance:

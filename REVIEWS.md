@@ -25,7 +25,7 @@
 
 **2. README.md's command for the page fails on a fresh clone (minor, and only in the README).** Run its `stet release -o out/strips`, and then its line with `--html tmp/strips.html`.
 - Right: the page is saved.
-- Seen: exit 3, "couldn't write the strips: tmp/strips.html: no such file or folder". With `--html out/strips.html` it works.
+- Seen: exit 3, "couldn't write the strips: tmp/strips.html: no such file or folder". With `--html out/strips.html` it works, and README.md now has that.
 
 ### For the owner to decide
 Each of these was seen. All but the last two are documented, but could hurt a rider.
