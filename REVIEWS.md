@@ -37,3 +37,37 @@ Each of these was seen. All but the last two are documented, but could hurt a ri
 - **Sets for different closures share captions.** Anneke's rides for `--closed Hempont` and `--closed IJveer` differ, and both begin `Anneke work* 1/2`.
 - **The mistake that's reported isn't always the earliest.** With a bare `short` on line 2 and an unknown stop on line 4, it reports line 4. NOTES.md says "the first problem".
 - **A blank Braille character (U+2800) isn't refused as invisible.** Two junctions `1 Dam`, one with that character after it, look the same on a strip. Nobody is likely to type it.
+
+## 2027-01-07, a second review, at 2e1cb98
+The code hasn't changed since the review above, whose first bug is still there. This one looked where that one didn't.
+
+### What was tried
+- The page at 1,424 sizes, including every width and every panel length, measured by DejaVu Sans Mono's letter widths. No text ran off a strip, over a fold or into other text, and no pieces overlapped or left their sheet.
+- 2,000 random maps with up to 12 stops a rider, comparing one run with another: a second map merged in, junctions shuffled, riders printed one at a time, distances times 1,000, and a group closed in place of its members. All agreed.
+- 15,000 copies of the example with words dropped, replaced or given odd characters. None panicked, and none that was refused printed a strip.
+- The check for names that are too alike, with 6,678 pairs that differ in a letter's case, a mark, a space or punctuation.
+- Options that are reordered, empty or not UTF-8. Input from pipes, in UTF-16 and in Latin-1. `--html` to a hard link to the map, to a dangling link, with a write that fails, from two runs at once, and killed 60 times. The file was always the old one or a whole new one.
+- A stop halfway over a bridge, two alerts at one junction, and a stop made before and after an island.
+- Size, with 1,000 ferries at dead-end ramps among 12,000 junctions. 2,000 riders took 7 s, and a 780 km ride with 50 stops 0.4 s. On a map nine times as large, 300 riders took 21 s. Only rides that nobody commutes were slower: 9,700 km with 100 stops took 57 s, and one with 200 stops was ended after 100 s.
+- Still not tried: the page in a browser or on a printer, as neither was at hand. So page breaks and fallback fonts are unchecked.
+
+### Bugs, worst first
+**1. Some rare letters with a stroke or a mark make a second crossing (minor, as no Dutch name has them).** Take a rider with `home 1` and `work 2`, and `--closed Sala`, on this map. The letter in line 4 is U+026B, an l with a tilde through it, which looks like the Polish ł.
+
+    junction 1 Zuid
+    junction 2 Noord
+    link 1 -> 2: 100 m, ferry Sala
+    link 2 -> 1: 100 m, ferry Saɫa
+    link 1 <-> 2: 900 m
+
+- Right: a mistake at line 4 and no strips, as for `Sała` and `Šala`. NOTES.md says that "a stroke (ø, ł) or any mark on a letter counts as an accent", so rule 8 applies.
+- Seen: exit 0 and no warning, and the ride home takes the ferry. The same goes for `Ꞩala` (U+A7A8, S with a stroke). In all, about 150 Latin letters with a stroke, hook, tail or the like get past the check, mostly phonetic or historical ones.
+
+### For the owner to decide
+Each of these was seen. None is ruled out by README.md or NOTES.md, but each could hurt a rider.
+- **Stops for the ride home that are written after `work`, in riding order, are taken backward.** On a road 1, 2, 3, 4, the lines `home 1`, `work 4`, `stop-to-home 3`, `stop-to-home 2` give the ride home 4, 3, 2, 3, 2, 1, with no warning. Should a stop after the `work` line be refused?
+- **Two lines that run together can make a new crossing.** If a line break is lost, as when `cat` joins a file that doesn't end in one, `link 2 -> 1: 100 m, ferry Pontlink 1 <-> 2: 900 m` is accepted. The road is lost, and `--closed Pont` sends the ride home over that ferry. Should a crossing's name be refused if it has `:` or `->`, as a place's and a group's are?
+- **Two different bridges with one name are one crossing.** With a `bridge Spoorbrug` on the ride and another on the only way around, 5 km off, the strip says "No detour if Spoorbrug is closed".
+- **The last useful junction can have a far longer detour than the one before it.** With `1 -> 2: 100 m`, `2 <-> 3: 100 m, ferry Pont`, `1 <-> 3: 500 m` and `2 <-> 3: 40000 m`, the ride from 1 to 3 has its alert at 2, for 40,100 m in all. Turning off at 1 would make it 500 m.
+- **A detour keeps a stop at any cost.** With `1 <-> 2: 100 m, ferry Pont`, `1 <-> 3: 500 m` and `2 <-> 3: 40000 m`, the 700 m ride from 1 to 3 with a stop at 2 has a detour of 80,500 m, which passes work after 500 m. SPEC.md calls the stops "preferred".
+- **Keeping one stop can cost several.** With `1 -> 2`, `2 -> 5`, `1 -> 3`, `3 -> 4`, `4 -> 5` and a closed ferry on `2 -> 3`, the ride from 1 to 5 keeps its stop at 2 and skips those at 3 and 4, though it could have made both in its place.
