@@ -551,3 +551,26 @@ test "a rider keeps their captions if their full name is another's short name" w
       == ["#1 Lies… work 1/1", "#1 Lies… home 1/1", "Liesbeth work 1/1", "Liesbeth home 1/1"]
   })
 }
+
+// Zuid and Noord, with these lines from line 3 on, and a rider from one to the other.
+fn write_river(lines: [Str]) {
+  write_file("map", "junction 1 Zuid\njunction 2 Noord\n{lines.join("\n")}\n")
+  write_file("riders", "rider Bo\n  home 1\n  work 2\n")
+}
+
+test "a name with '#' in it is refused, and not cut short" with scenarios {
+  advice =
+    "a name can't contain '#', so leave it out, or put a space after it if it starts a comment"
+  with_tool(() => {
+    write_river([
+      "link 1 -> 2: 100 m, ferry Pont 1",
+      "link 2 -> 1: 100 m, ferry Pont #1",
+      "link 1 <-> 2: 900 m",
+    ])
+    expect run_command("map riders --closed 'Pont 1'") == refusal(1, "map:4: {advice}")
+
+    write_river(["link 1 <-> 2: 900 m"])
+    write_file("riders", "#Our riders\nrider Jan de Wit\n  short Jan#2\n  home 1\n  work 2\n")
+    expect run_command("map riders") == refusal(1, "riders:3: {advice}")
+  })
+}
