@@ -16,7 +16,8 @@
 10. No caption runs off the edge of its strip.
 11. No strip printed with `--closed`, whether ride or detour, ever sends me over a closed crossing.
 12. My short name changes nothing on my strips but their captions.
-13. A riders file with no `short` line gives the same strips as it did before there were short names.
+13. A riders file with no `short` line gives the same strips as it did before there were short names, unless it's refused for a `#`.
+14. A `#` with something straight after it never silently cuts a name short.
 
 ## Other rules
 - The last useful junction is the last one before the crossing from which the shortest way around doesn't go back through a junction that the rider has passed since their last stop. So a ferry ramp at a dead end isn't useful, but the fork that leads to it is. The strip gives no directions back from the ramp to the fork.

@@ -159,8 +159,8 @@ test "no accent, space, punctuation or symbol in all of Unicode makes another cr
     c = Char.of(u32(code)) else continue
     if unicode.category(c).label[0] is not 'M' | 'Z' | 'P' | 'S' { continue }
 
-    // One starts a comment, and the other is the letter iota, written below its vowel.
-    if c is '#' | '\u{345}' { continue }
+    // This is the letter iota, written below its vowel.
+    if c == '\u{345}' { continue }
     expect read_crossings(["ferry Zuidpont", "ferry Zuid{c}pont"]) fails Mistake { .. }
   }
 }

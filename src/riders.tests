@@ -70,8 +70,9 @@ test "a short name can be anywhere among a rider's lines, and is only that rider
 
 test "mistakes in a short name" {
   rider = "rider A\nhome 1\nwork 2"
-  expect complaint("{rider}\nshort{each("", " \u{a0}", " #1", "\nshort B")}")
+  expect complaint("{rider}\nshort{each("", " \u{a0}", " # 1", "\nshort B")}")
     == "4: expected a short name for A, as in 'short Jan'"
+  expect complaint("{rider}\nshort #1").starts_with("4: a name can't contain '#'")
   expect complaint("{rider}\nshort B\nshort {each("B", "C", "")}")
     == "5: A already has a 'short' line"
   expect complaint("{rider}\nshort B\u{200b}")

@@ -15,12 +15,19 @@ pub fn read(text: Str) -> List<Statement> {
   var statements = List<Statement>()
   for index, whole_line in with_plain_endings(text).trim_prefix("\u{feff}").lines() {
     line = index + 1
-    tidy = unicode.words(whole_line.cut('#').0).join(" ")
+    (content, comment) = whole_line.cut('#')
+    tidy = unicode.words(content).join(" ")
     if tidy.is_empty() { continue }
 
     // These could make two different place names look the same on a strip.
     if tidy.chars.any(c => c.is_unsafe_to_print() or unicode.is_default_ignorable(c)) {
       fail Mistake { line, message: "the line has a control character or an invisible one" }
+    }
+
+    // In "Pont #1", what looks like a comment may be the rest of a name.
+    if comment?.chars.first() is some(next) and not next.is_space() {
+      advice = "leave it out, or put a space after it if it starts a comment"
+      fail Mistake { line, message: "a name can't contain '#', so {advice}" }
     }
 
     (keyword, rest) = tidy.cut(' ')
