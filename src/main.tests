@@ -574,3 +574,17 @@ test "a name with '#' in it is refused, and not cut short" with scenarios {
     expect run_command("map riders") == refusal(1, "riders:3: {advice}")
   })
 }
+
+test "a second crossing in brackets or after a bar is refused" with scenarios {
+  with_tool(() => {
+    write_river([
+      "junction 3 Eiland",
+      "link 1 <-> 2: 100 m, ferry Pont",
+      "link 1 <-> 3: 100 m, ferry {each("Pont (bridge Brug)", "Pont|bridge Brug")}",
+      "link 3 <-> 2: 50 m",
+      "link 1 <-> 2: 900 m",
+    ])
+    expect run_command("map riders --closed Pont")
+      == refusal(1, "map:5: a link can only have one crossing, so put a junction between them")
+  })
+}
