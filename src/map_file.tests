@@ -101,6 +101,55 @@ test "a link closes with each crossing that its line names, or else the line is 
   }
 }
 
+test "no space, punctuation or symbol in all of Unicode hides a second crossing" {
+  for code in 0..=0x10ffff {
+    c = Char.of(u32(code)) else continue
+    if unicode.category(c).label[0] is not 'Z' | 'P' | 'S' { continue }
+    expect read_crossings(["ferry Pont{c}bridge{c}Brug"]) fails Mistake { .. }
+  }
+}
+
+type Role = kind | letters | accent | gap
+
+table Token | text: Str | role: Role {
+  ferry     | "ferry"   | :kind
+  bridge    | "bridge"  | :kind
+  capital   | "Bridge"  | :letters
+  foreign   | "北"      | :letters
+  digit     | "1"       | :letters
+  accent    | "\u{301}" | :accent
+  opening   | "("       | :gap
+  closing   | ")"       | :gap
+  hyphen    | "-"       | :gap
+  modifier  | "\u{2bc}" | :gap
+}
+
+test "a name is refused just if it has the word ferry or bridge, and a letter or a digit later" {
+  tokens: List<Token> = [each(Token.all), each(Token.all), each(Token.all), each(Token.all)]
+  var names_another = false
+  for at, token in tokens {
+    is_word = token.role == :kind
+      and (at == 0 or tokens[at - 1].role == :gap)
+      and tokens.get(at + 1)?.role == :gap
+    if is_word and tokens[at + 1..].any(later => later.role is :kind | :letters) {
+      names_another = true
+    }
+  }
+
+  name = tokens.map(token => token.text).join("")
+  expect complaint("link 34 -> 12 Zaandam: 5 m, ferry Pont {name}")
+    == if names_another {
+      "a link can only have one crossing, so put a junction between them"
+    } else {
+      "no mistake"
+    }
+}
+
+test "a second crossing whose name is missing or has no letters is refused" {
+  text = "ferry Pont{each(" ", ";", "/", "+", "&")}bridge{each(" ?", " )", ";", "/", "+", "&")}"
+  expect read_crossings([text]) fails Mistake { line: 4, .. }
+}
+
 // What someone may type in a name, and the letters and digits that a reader sees in it.
 table Typed        | text: Str  | letters: Str {
   plain            | "e"        | "e"
