@@ -5,6 +5,7 @@
 //     link 34 -> 35: 300 m, ferry Hempont
 //     group High water: Hempont, IJveer
 import ./network { CrossingId, CrossingKind, Group, Length, Link, Network }
+import ./spelling
 import ./statements { Statement }
 
 pub fn read(text: Str) -> Network {
@@ -86,10 +87,16 @@ fn add_crossing(edit network: Network, statement: Statement, text: Str) -> Cross
   }
 }
 
-// Whether there's a "ferry NAME" or a "bridge NAME" inside the name.
+// Whether there's a "ferry NAME" or a "bridge NAME" inside the name. In what reads as a list,
+// such as "Pont + bridge ?", that NAME needn't have a letter or a digit.
 fn names_another_crossing(name: Str) -> Bool {
-  words = name.split_in(ascii_set(" ,;/+&"))
-  words[..words.size - 1].any(word => CrossingKind.from_name(word) is not none)
+  has_kind_before_last(spelling.words(name))
+    or has_kind_before_last(name.split_in(ascii_set(" ,;/+&")))
+}
+
+fn has_kind_before_last(words: [Str]) -> Bool {
+  words.find_where(word => CrossingKind.from_name(word) is not none) is some(at)
+    and at < words.size - 1
 }
 
 fn add_group(edit network: Network, statement: Statement) {

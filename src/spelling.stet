@@ -9,6 +9,16 @@ pub fn bare(name: Str) -> Text {
   letters_and_digits(text_search.fold(decomposed))
 }
 
+// The runs of letters, digits and accents in a name, apart from any that are only accents.
+pub fn words(name: Str) -> List<Str> {
+  runs = unicode.split_where(name, c => not is_letter_or_digit(c) and not is_accent(c))
+  runs.filter(run => run.chars.any(is_letter_or_digit))
+}
+
+fn is_accent(c: Char) -> Bool {
+  unicode.category(c) is :nonspacing_mark | :spacing_mark | :enclosing_mark
+}
+
 fn letters_and_digits(text: Str) -> Text {
   var kept = ""
   for c in text.chars {
