@@ -588,3 +588,25 @@ test "a second crossing in brackets or after a bar is refused" with scenarios {
       == refusal(1, "map:5: a link can only have one crossing, so put a junction between them")
   })
 }
+
+const road = """
+  junction 1 Zuid
+  junction 2 Noord
+  junction 3 Eiland
+  junction 4 Polder
+  link 1 <-> 2: 100 m
+  link 2 <-> 3: 100 m
+  link 3 <-> 4: 100 m
+  """
+
+test "stops for the ride home below 'work' are refused, and not taken backward" with scenarios {
+  with_tool(() => {
+    write_file("map", road)
+    write_file("riders", "rider Bo\n  home 1\n  work 4\n  stop-to-home 3\n  stop-to-home 2\n")
+    expect run_command("map riders") == refusal(
+      1,
+      "riders:4: Bo's stops go above 'work', in order from home to work, "
+        + "and the ride home takes them last first",
+    )
+  })
+}
