@@ -21,6 +21,56 @@ test "the ride home visits its own stops, last first" {
   expect rider.itinerary(:to_home) == Itinerary { start: 6, stops: [5, 4, 2], end: 1 }
 }
 
+table StopLine | keyword: Str   | is_on_ride_to_work: Bool | is_on_ride_home: Bool {
+  both         | "stop"         | true                     | true
+  to_work      | "stop-to-work" | true                     | false
+  to_home      | "stop-to-home" | false                    | true
+}
+
+// Each has a junction of its own.
+type StopLines = List<StopLine> where it.size <= 6
+
+test "stops are taken from home to work, unless they could be in the order of the ride home" (
+  stops: StopLines,
+  work_at: u8,
+  home_at: u8,
+) {
+  var lines = List.filled_by(stops.size, at => "{stops[at].keyword} {at}")
+  above_work = Int(work_at) % (stops.size + 1)
+  lines.insert(above_work, "work 8")
+  lines.insert(Int(home_at) % (lines.size + 1), "home 7")
+
+  // The first rider's lines have no bearing on the second's.
+  all = "rider A\nhome 1\nwork 2\nstop-to-home 3\nrider B".lines().map(line => "{line}") + lines
+  positions = List.filled_by(stops.size, at => at)
+  homeward = positions.filter(at => stops[at].is_on_ride_home)
+  late = positions.filter(at => at >= above_work and stops[at] == :to_home)
+  if late.first() is some(first) and homeward.size > 1 {
+    index = all.find_last_where(line => line == "stop-to-home {first}") else panic("it's listed")
+    expect complaint(all.join("\n")).starts_with("{index + 1}: B's stops go above 'work'")
+  } else {
+    rider = read(all.join("\n"), map_of([]))[1]
+    expect rider.itinerary(:to_work).stops == positions.filter(at => stops[at].is_on_ride_to_work)
+    expect rider.itinerary(:to_home).stops == homeward.reversed()
+  }
+}
+
+test "a day that's written in riding order is ridden in that order, or else it's refused" (
+  outward: StopLines,
+  count: u8,
+) {
+  var text = "rider A\nhome 0\n"
+  for stop in outward {
+    if stop.is_on_ride_to_work { text.add("{stop.keyword} 1\n") }
+  }
+
+  text.add("work 9\n")
+  homeward = List.filled_by(Int(count) % 4, at => 8 - at)
+  for junction in homeward { text.add("stop-to-home {junction}\n") }
+  everyone = read(text, map_of([])) catch _ { return }
+  expect everyone[0].itinerary(:to_home).stops.first_items(homeward.size) == homeward
+}
+
 test "a shared number needs its place name" {
   network = map_file.read("junction 1 A\njunction 1 B")
   expect read("rider R\nhome 1 b\nwork 1 a", network)
