@@ -16,7 +16,7 @@
 10. No caption runs off the edge of its strip.
 11. No strip printed with `--closed`, whether ride or detour, ever sends me over a closed crossing.
 12. My short name changes nothing on my strips but their captions.
-13. A riders file with no `short` line gives the same strips as it did before there were short names, unless it's refused for a `#`.
+13. A riders file with no `short` line gives the same strips as it did before there were short names, unless it's refused for a `#` or for a `stop-to-home` line below `work`.
 14. A `#` with something straight after it never silently cuts a name short.
 15. Within the limits that README.md gives, a link closes with every crossing that its line names, or the map is refused.
 
@@ -25,6 +25,7 @@
 - A stop is binding however far around it is, and one that the ride can't reach with nothing closed is a mistake, even with `--closed`. A detour, or a ride with `--closed`, only skips a stop that the closures cut off, from the last stop kept (or the start) or from the end. An earlier stop wins over later ones, so with one-way links, keeping it can cost others that the rider could have reached in its place.
 - A lettered detour avoids one crossing, besides any that `--closed` names, and has no detours of its own. It may use another unreliable crossing, which is marked. It may also rejoin the usual ride after the turn-off for a later crossing, so that the rider never passes that alert.
 - Of equally short ways, a ride takes the link that comes first in the map file.
+- If several of a rider's `stop-to-home` lines are below `work`, the first is reported.
 - Passing a stop's junction before its turn doesn't count as stopping. A junction that's listed twice in a row is one stop, and so is one that has only skipped stops in between.
 - With `--closed`, a ride's strip names each stop that it skips, in riding order, so a junction that's skipped at two turns is named twice. Its detours don't name those stops again, and don't go back for them.
 - With `--closed`, "more than usual" and "less than usual" compare a ride with the everyday one, which makes all its stops. No difference is "0 m more than usual". A detour's distances refer to the ride that it's printed with.

@@ -58,6 +58,8 @@ A `group` line, anywhere in the map, names crossings that can close together, wi
 
 List the stops in order from home to work. The ride home takes them in reverse, by its own shortest route. A `stop` is for both rides, and `stop-to-work` and `stop-to-home` are for just one.
 
+Write the stops above `work`. A `stop-to-home` line below it is a mistake if that rider has another `stop-to-home` or `stop` line anywhere, since they may have been written in riding order. Any other order of lines is accepted, and the stops are then taken to be listed from home to work, even `stop` lines below `work`.
+
 A rider may have one `short` line, anywhere among their lines, with the name that they go by:
 
     rider Jan van der Berg

@@ -173,7 +173,21 @@ fn read_rider(number: Int, heading: Statement, details: [Statement], network: Ne
   short_name = read_short_name(heading, details)
   home = read_endpoint("home", heading, details, network)
   work = read_endpoint("work", heading, details, network)
+  if stop_in_doubtful_order(details) is some(stop) {
+    order = "in order from home to work, and the ride home takes them last first"
+    fail stop.mistake("{heading.rest}'s stops go above 'work', {order}")
+  }
+
   Rider { name: heading.rest, short_name, number, home, work, stops }
+}
+
+// A stop for the ride home that's below `work` may have been listed in riding order, which is the
+// wrong way round. That can't matter if it's that ride's only stop.
+fn stop_in_doubtful_order(details: [Statement]) -> read Statement? {
+  if details.count(statement => statement.keyword is "stop" | "stop-to-home") < 2 { return none }
+
+  work_at = try details.find_where(statement => statement.keyword == "work")
+  details[work_at..].first_where(statement => statement.keyword == "stop-to-home")
 }
 
 const keywords = "'rider', 'home', 'work', 'stop', 'stop-to-work', 'stop-to-home' or 'short'"
