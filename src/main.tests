@@ -610,3 +610,17 @@ test "stops for the ride home below 'work' are refused, and not taken backward" 
     )
   })
 }
+
+test "a link that has run into a crossing's name is refused" with scenarios {
+  with_tool(() => {
+    write_river([
+      "link 1 -> 2: 100 m, ferry Pont",
+      "link 2 -> 1: 100 m, ferry Pontlink 1 <-> 2: 900 m",
+    ])
+    expect run_command("map riders --closed Pont") == refusal(
+      1,
+      "map:4: a crossing's name can't contain ':' or '->', "
+        + "so rename it, or split the line if two have run together",
+    )
+  })
+}
