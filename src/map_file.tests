@@ -150,6 +150,37 @@ test "a second crossing whose name is missing or has no letters is refused" {
   expect read_crossings([text]) fails Mistake { line: 4, .. }
 }
 
+test "no name on the map can contain ':' or '->'" {
+  sign = each(":", "->", "<->")
+  name = each("{sign}Pont", "Zuid{sign}Pont", "Zuid {sign} Pont", "Pont{sign}")
+  line = each(
+    "junction 5 {name}",
+    "link 34 -> 12 Zaandam: 5 m, {each("ferry", "bridge")} {name}",
+    "group {name}: Veer",
+  )
+  expect read("{junctions}{line}\nlink 34 -> 12 Zaandam: 5 m, ferry Veer") fails Mistake {
+    line: 4,
+    ..,
+  }
+}
+
+const links_and_groups: List<Text> = [
+  "link 34 <-> 12 Zaandam: 5 m",
+  "link 34->12 Zaandam:5m",
+  "link 34 -> 12 Zaandam: 5 m, ferry Pont",
+  "link 34 -> 12 Zaandam: 5 m, bridge Cambridge Road bridge",
+  "group Storm: Veer",
+]
+
+test "a link or a group is never lost in the line before it, unless that has a comment" {
+  first = each(links_and_groups + ["junction 5 Dam"])
+  joined = first + each("", " ") + each(links_and_groups)
+  expect read("{junctions}{joined}\nlink 34 -> 12 Zaandam: 5 m, ferry Veer") fails Mistake {
+    line: 4,
+    ..,
+  }
+}
+
 // What someone may type in a name, and the letters and digits that a reader sees in it.
 table Typed        | text: Str  | letters: Str {
   plain            | "e"        | "e"
