@@ -45,7 +45,7 @@
 - A short name is shared if it's another rider's short name, or the full name of a rider who has none. That goes by the whole riders file, whichever riders `--rider` chooses and however many panels their strips have. It also goes by what's printed, so `Jan` and `jan` aren't shared, but it makes no difference whether é was typed as one character or two.
 - A line of either file, and so a comment, ends at any of Unicode's line breaks, such as a lone CR or U+2028.
 - 07 and 7 are the same junction number, which is printed as 7.
-- Names of places, crossings, groups and riders are compared without regard to case or to the amount of space between words. They can't contain `#`, or control or invisible characters, and a place's or a group's name can't contain `:` or `->`.
+- Names of places, crossings, groups and riders are compared without regard to case or to the amount of space between words. They can't contain `#`, or control or invisible characters.
 - The map doesn't declare its crossings. Two names that are too alike are a mistake even if one is a ferry and the other a bridge, or if nobody rides there. It's reported at the first line that has the second spelling, and the message gives both.
 - It's a mistake at a group's line if the group is empty, if a member isn't a crossing on the map, or if its name is the same as or too like any crossing's or an earlier group's. So a group can't be a member, and a spare comma is a mistake. A crossing can be in several groups, or twice in one. Groups are checked after all the junctions and links.
 - A name that's only like a crossing's or a group's, such as `Zuid-Pont` for `Zuid Pont`, is unknown, both as a member and after `--closed`. Each `--closed` takes one name, and isn't split at commas, since a group's name can have one.

@@ -42,6 +42,8 @@ Every junction has a number and a place name. Elsewhere the number is enough, un
 
 A link has at most one crossing, so a crossing's name can't have the lower-case word `ferry` or `bridge` with a letter or a digit anywhere after it, as in `ferry Pont (bridge Brug)`. Any character that's not a letter, a digit or an accent separates words. `Cambridge Road bridge`, `Pont (old ferry)` and `Pont (Bridge Brug)` are accepted, each as a crossing of its own that doesn't close with `Pont`.
 
+The name of a place, a crossing or a group can't contain `:` or `->`. That catches a `link` or `group` line that has run into the name before it. Other lost line breaks may not be caught, such as one before a `junction` line or after a comment.
+
 In both files, `#` starts a comment. After other text, a line's first `#` needs a space or the line's end after it, so `ferry Pont #1` is a mistake. But `ferry Pont # 1` is the ferry "Pont" and a comment.
 
 Case and the amount of space between words don't matter in a crossing's name, so `Pont 1` and `PONT   1` are one crossing. Any other two names with the same letters and digits in the same order, such as `Zuid-Pont` and `Zuid Pont` or `Mariënwaard` and `Marienwaard`, are a mistake in the map. Spell them the same, or rename one if they're different crossings. Typing errors aren't caught: `Hempont` and `Hempond` are two crossings, like `Pont 1` and `Pont 2`, so the detour for one can use the other.

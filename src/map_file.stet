@@ -72,6 +72,11 @@ fn add_crossing(edit network: Network, statement: Statement, text: Str) -> Cross
   kind = CrossingKind.from_name(word) else fail malformed
 
   // With anything tacked on, a name would be another crossing's, and wouldn't close with this one.
+  if name.has(':') or name.contains("->") {
+    advice = "rename it, or split the line if two have run together"
+    fail statement.mistake("a crossing's name can't contain ':' or '->', so {advice}")
+  }
+
   if names_another_crossing(name) {
     fail statement.mistake("a link can only have one crossing, so put a junction between them")
   }

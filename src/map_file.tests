@@ -252,12 +252,12 @@ test "a typing error isn't guessed at" {
 
 const river = """
   link 34 <-> 12 Zaandam: 5 m, ferry Zuid Pont
-  link 34 <-> 12 Zaandam: 5 m, bridge Brug: A->B
+  link 34 <-> 12 Zaandam: 5 m, bridge Brug A-B
   """
 
 test "a group can be anywhere, and its members are compared like any name" {
   network = read("""
-    group High  water, or ice : zuid   PONT,Brug: A->B , Zuid Pont  # a comment
+    group High  water, or ice : zuid   PONT,Brug A-B , Zuid Pont  # a comment
     {junctions}{river}
     group Storm:Zuid Pont
     """)
