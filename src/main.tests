@@ -624,3 +624,17 @@ test "a link that has run into a crossing's name is refused" with scenarios {
     )
   })
 }
+
+test "a letter with a rare mark doesn't make a second crossing" with scenarios {
+  name = each("Sa\u{26b}a", "\u{a7a8}ala")
+  advice = "so spell them the same, or rename one if they're different crossings"
+  with_tool(() => {
+    write_river([
+      "link 1 -> 2: 100 m, ferry Sala",
+      "link 2 -> 1: 100 m, ferry {name}",
+      "link 1 <-> 2: 900 m",
+    ])
+    expect run_command("map riders --closed Sala")
+      == refusal(1, "map:4: ferry {name} is too like ferry Sala, {advice}")
+  })
+}
