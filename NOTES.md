@@ -49,7 +49,7 @@
 - The map doesn't declare its crossings. Two names that are too alike are a mistake even if one is a ferry and the other a bridge, or if nobody rides there. It's reported at the first line that has the second spelling, and the message gives both.
 - It's a mistake at a group's line if the group is empty, if a member isn't a crossing on the map, or if its name is the same as or too like any crossing's or an earlier group's. So a group can't be a member, and a spare comma is a mistake. A crossing can be in several groups, or twice in one. Groups are checked after all the junctions and links.
 - A name that's only like a crossing's or a group's, such as `Zuid-Pont` for `Zuid Pont`, is unknown, both as a member and after `--closed`. Each `--closed` takes one name, and isn't split at commas, since a group's name can have one.
-- In telling whether crossings' or groups' names are too alike, a stroke (ø, ł) or any mark on a letter counts as an accent, ĳ, æ and ß as ij, ae and ss, and ² and Ⅱ as 2 and II. An apostrophe such as ʼ, an accent that stands by itself such as ´, or a symbol such as ™ isn't a letter, and each of them separates the words of a crossing's name. Any two different names with no letters or digits are too alike.
+- In telling whether crossings' or groups' names are too alike, any combining mark counts as an accent, ĳ, æ and ß as ij, ae and ss, and ² and Ⅱ as 2 and II. An apostrophe such as ʼ, an accent that stands by itself such as ´, or a symbol such as ™ isn't a letter, and each of them separates the words of a crossing's name. Any two different names with no letters or digits are too alike.
 - A link joins two different junctions, and is from 1 to 4,294,967,295 whole meters long. Two junctions can have several links between them.
 - A link has at most one crossing, so the map needs a junction between two, even where there's no sign. A crossing's name can't contain a comma. Nor can it have `ferry` or `bridge` with a space or one of `;/+&` after it, and one of those or nothing before it, even if no letter or digit follows. So `Pont + bridge ?` and `Pont (old ferry )` are mistakes.
 - `--html` replaces its file, but refuses to replace either input.

@@ -6,7 +6,12 @@ import unicode
 pub fn bare(name: Str) -> Text {
   // Symbols have to go first, or ™ would be spelled out as TM.
   decomposed = unicode.nfkd(letters_and_digits(name))
-  letters_and_digits(text_search.fold(decomposed))
+  var plain = ""
+  for c in letters_and_digits(text_search.fold(decomposed)).chars {
+    plain.push_char(plain_letters.get(c) else c)
+  }
+
+  plain
 }
 
 // The runs of letters, digits and accents in a name, apart from any that are only accents.
@@ -36,3 +41,37 @@ fn is_letter_or_digit(c: Char) -> Bool {
     else => unicode.is_letter(c)
   }
 }
+
+// The small letters that Unicode 17 names as one of a to z "with" a mark, but that keep it when
+// they're decomposed and folded. test/letters.py checks this list against those names.
+const marked_forms: List<(Char, Text)> = [
+  ('a', "ᶏ"),
+  ('b', "ᵬᶀꞗ"),
+  ('c', "ɕꞓꞔ\u{1df1d}"),
+  ('d', "ȡᵭᶁᶑꟈ\u{1df25}"),
+  ('e', "ᶒⱸꬴ"),
+  ('f', "ᵮᶂꞙ"),
+  ('g', "ᶃꞡ"),
+  ('h', "ɦⱨꞕ"),
+  ('i', "ᶖ\u{1df1a}"),
+  ('j', "ʝ"),
+  ('k', "ᶄⱪꝁꝃꝅꞣ"),
+  ('l', "ȴɫɬɭᶅⱡꝉꞎꬷꬸꬹ\u{1df11}\u{1df13}\u{1df26}"),
+  ('m', "ɱᵯᶆꬺ"),
+  ('n', "ȵɳᵰᶇꞑꞥꬻ\u{1df27}"),
+  ('o', "ⱺꝋꝍ\u{1df1b}"),
+  ('p', "ᵱᵽᶈꝑꝓꝕ"),
+  ('q', "ʠꝗꝙ"),
+  ('r', "ɼɽɾᵲᵳᶉꞧꭉ\u{1df16}\u{1df28}"),
+  ('s', "ȿʂᵴᶊꞩꟊ\u{a7cd}\u{1df1e}\u{1df29}"),
+  ('t', "ƫȶᵵ\u{1df09}\u{1df2a}"),
+  ('u', "ᶙꞹꭎꭒ"),
+  ('v', "ᶌⱱⱴꝟ"),
+  ('w', "ⱳ"),
+  ('x', "ᶍꭖꭗꭘꭙ"),
+  ('y', "ỿꭚ"),
+  ('z', "ɀʐʑᵶᶎⱬ"),
+]
+
+const plain_letters: Map<Char, Char> =
+  Map.of_pairs(marked_forms.flat_map(((plain, forms)) => forms.chars.map(form => (form, plain))))
