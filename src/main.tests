@@ -638,3 +638,54 @@ test "a letter with a rare mark doesn't make a second crossing" with scenarios {
       == refusal(1, "map:4: ferry {name} is too like ferry Sala, {advice}")
   })
 }
+
+const accepted_names_strips: [u8] = embed "../test/accepted/names.txt"
+const accepted_stops_strips: [u8] = embed "../test/accepted/stops.txt"
+
+test "comments, and names that only mention a ferry or a bridge, are accepted" with scenarios {
+  with_tool(() => {
+    write_file(
+      "map",
+      """
+        #Our map
+        junction 1 Zuid
+        junction 2 Noord
+          #link 1 <-> 2: 50 m
+        link 1 <-> 2: 100 m, ferry Pont # was Pont #1: see 2 -> 1
+        link 1 <-> 2: 200 m, bridge Cambridge Road bridge#
+        link 1 <-> 2: 300 m, ferry Pont (old ferry)# weekdays
+        link 1 <-> 2: 400 m, ferry Pont (Bridge Brug)
+        """,
+    )
+    write_file("riders", "rider Bo\n  home 1\n  work 2\n")
+    expect run_command("map riders --closed Pont")
+      == CommandResult { stdout: accepted_names_strips.utf8_lossy() }
+  })
+}
+
+test "a lone stop for the ride home can be below 'work', and so can other stops" with scenarios {
+  with_tool(() => {
+    write_file("map", road)
+    write_file(
+      "riders",
+      """
+        rider Ann
+          home 1
+          stop-to-home 2
+          stop-to-home 3
+          work 4
+        rider Bo
+          home 1
+          stop-to-work 2
+          work 4
+          stop-to-home 3
+        rider Cas
+          home 1
+          work 4
+          stop 2
+          stop 3
+        """,
+    )
+    expect run_command("map riders") == CommandResult { stdout: accepted_stops_strips.utf8_lossy() }
+  })
+}
