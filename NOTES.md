@@ -1,7 +1,7 @@
 # Notes
 
 ## Open questions about the spec
-- **What if a short name is also the name in another rider's captions?** The ticket for `short` would give two riders `Jan work 1/2`, which breaks rule 9. The rule wins: every caption of a rider with such a short name begins with their number, even if the name fits, as in `#1 Jan work 1/2`. A rider with no `short` line keeps their captions. The alternative is to refuse the riders file.
+None.
 
 ## Rules that must always hold
 1. I can ride from each junction on my strip to the next: a link joins them, and it's open in my direction.
@@ -31,7 +31,7 @@
 - With `--closed`, "more than usual" and "less than usual" compare a ride with the everyday one, which makes all its stops. No difference is "0 m more than usual". A detour's distances refer to the ride that it's printed with.
 - A ride for which the closures leave no way gets a strip with only its title and the "Closed" line, and a warning on standard error that names the rider and the ride. It has no detours, and uses no letters.
 - The "Closed" line has the names given to `--closed`, in that order, each once, spelled as the map defines them. A crossing is listed even if its group is too, or if nobody rides there. Every strip gets the line and the star, even if its ride is the same as usual.
-- If a file has a mistake, or any chosen rider's ride is impossible, the first problem is reported and no strips are written. A riders file with no riders is a mistake.
+- If a file has a mistake, or any chosen rider's ride is impossible, no strips are written. Of several mistakes, one is reported, and it needn't be the earliest. A riders file with no riders is a mistake.
 - A crossing with no detour is marked on the strip at the junction before it, and gets a warning on standard error that names that junction. The exit code is still 0.
 - Consecutive links on one crossing share a detour, unless there's a stop between them. If a ride uses a crossing twice, each trip has its own detour, and the second can't turn off before the first trip.
 - A detour turns off before a stop only if the closure would strand the rider there. Its strip names each stop that it skips.
@@ -42,10 +42,11 @@
 - A fold comes between junctions, unless one junction's lines are longer than a panel. A strip that's longer than a sheet comes in pieces, with tabs to glue.
 - A rider's number in a caption counts from 1 through the whole riders file, whichever riders `--rider` chooses. The name after it is shortened to the room in that caption, and left out if that's under two columns. The count of panels is dropped only from the captions that it doesn't fit in, so `#2000 work 9/12` is followed by `#2000 work 10`.
 - A short name is fitted to a caption as a full name is, and needn't be shorter. It has the same characters, and is printed as written, with one space between words. A `short` line with no name, or a rider's second one, is a mistake at that line.
+- Every caption of a rider whose short name is shared begins with their number, even if the name fits. A rider with no `short` line keeps their captions.
 - A short name is shared if it's another rider's short name, or the full name of a rider who has none. That goes by the whole riders file, whichever riders `--rider` chooses and however many panels their strips have. It also goes by what's printed, so `Jan` and `jan` aren't shared, but it makes no difference whether é was typed as one character or two.
 - A line of either file, and so a comment, ends at any of Unicode's line breaks, such as a lone CR or U+2028.
 - 07 and 7 are the same junction number, which is printed as 7.
-- Names of places, crossings, groups and riders are compared without regard to case or to the amount of space between words. They can't contain `#`, or control or invisible characters.
+- Names of places, crossings, groups and riders are compared without regard to case or to the amount of space between words. They can't contain `#`, or control or invisible characters. A blank Braille character (U+2800) counts as visible.
 - The map doesn't declare its crossings. Two names that are too alike are a mistake even if one is a ferry and the other a bridge, or if nobody rides there. It's reported at the first line that has the second spelling, and the message gives both.
 - It's a mistake at a group's line if the group is empty, if a member isn't a crossing on the map, or if its name is the same as or too like any crossing's or an earlier group's. So a group can't be a member, and a spare comma is a mistake. A crossing can be in several groups, or twice in one. Groups are checked after all the junctions and links.
 - A name that's only like a crossing's or a group's, such as `Zuid-Pont` for `Zuid Pont`, is unknown, both as a member and after `--closed`. Each `--closed` takes one name, and isn't split at commas, since a group's name can have one.

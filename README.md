@@ -124,7 +124,8 @@ src/strip_rules.stet and src/layout_rules.stet have the exact wording that's pro
 The rest is only tested:
 - That a route or a detour is found whenever there is one, so that "No detour" and "no ride" are true. That it's the shortest, that a detour turns off at the last useful junction, and that a stop is only skipped if it's cut off from the one before or from the end. These are compared with a slow model on generated maps. If the search contradicts itself, a check at run time stops the program.
 - That "more than usual" and "less than usual" compare with the everyday strip, and that the words "ride to work" and "ride home" are the right way round.
-- Reading the two files, including which crossing a link is on and a group's members. Choosing riders by `--rider`. That `--closed` accepts every name on the map whatever its case and spacing, and that the "Closed" line has them in order and once each. The warnings and the exit codes.
+- Reading the two files, including where a comment starts, which names and orders of stops are refused, which crossing a link is on and a group's members. test/letters.py tries each marked Latin letter.
+- Choosing riders by `--rider`. That `--closed` accepts every name on the map whatever its case and spacing, and that the "Closed" line has them in order and once each. The warnings and the exit codes.
 - The captions: that they have the right name and number, and the star with `--closed`. That no two match, even if riders share a short name, and that short names change nothing else.
 - Where lines break and folds fall, that a line fits the strip's width and a panel's lines fit between its folds, and arranging strips on sheets.
 - Drawing the text and the page. src/readback.tests reads both back at generated sizes, measures each line and compares their captions. test/country.py checks what's printed for 300 riders against a map of 10,000 junctions, with and without closures. The page hasn't been tried in a browser or on a printer.

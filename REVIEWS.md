@@ -1,4 +1,5 @@
 # Reviews
+Each review describes the program as it was then. All the bugs below have since been fixed. Of the points for the owner, a `#` in a name, stops for the ride home below `work` and two lines that run together are now mistakes, within the limits that README.md gives. The rest stay as they are.
 
 ## 2027-01-07, at 78d3b60
 
