@@ -46,7 +46,7 @@ The name of a place, a crossing or a group can't contain `:` or `->`. That catch
 
 In both files, `#` starts a comment. After other text, a line's first `#` needs a space or the line's end after it, so `ferry Pont #1` is a mistake. But `ferry Pont # 1` is the ferry "Pont" and a comment.
 
-Case and the amount of space between words don't matter in a crossing's name, so `Pont 1` and `PONT   1` are one crossing. Any other two names with the same letters and digits in the same order, such as `Zuid-Pont` and `Zuid Pont` or `Mariënwaard` and `Marienwaard`, are a mistake in the map. Spell them the same, or rename one if they're different crossings. A Latin letter that Unicode names as one of A to Z "with" a stroke, hook, tail or other mark counts as that letter, so `Sala`, `Sała` and `Saɫa` are too alike as well. Other lookalikes, such as a Cyrillic `а` for a Latin `a`, may not be caught. Nor are typing errors: `Hempont` and `Hempond` are two crossings, like `Pont 1` and `Pont 2`, so the detour for one can use the other.
+Case and the amount of space between words don't matter in a crossing's name, so `Pont 1` and `PONT   1` are one crossing. Any other two names with the same letters and digits in the same order, such as `Zuid-Pont` and `Zuid Pont` or `Mariënwaard` and `Marienwaard`, are a mistake in the map. Spell them the same, or rename one if they're different crossings. A Latin letter that Unicode names as one of A to Z "with" a stroke, hook, tail or other mark counts as that letter, so `Sala`, `Sała` and `Saɫa` are too alike as well. Other lookalikes, such as a Cyrillic `а` for a Latin `a`, may not be caught. Typing errors aren't caught: `Hempont` and `Hempond` are two crossings, like `Pont 1` and `Pont 2`, so the detour for one can use the other.
 
 A `group` line, anywhere in the map, names crossings that can close together, without `ferry` or `bridge`. Its name can't be the same as or too like a crossing's or another group's. It's only used by `--closed`, so an everyday detour can still take another crossing of the same group.
 
