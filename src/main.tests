@@ -5,7 +5,14 @@ import ./helpers { captions_in }
 
 const example_map: [u8] = embed "../example/map.txt"
 const example_riders: [u8] = embed "../example/riders.txt"
-const annekes_strips: [u8] = embed "../test/anneke.txt"
+const expected_outputs = embed "../test/expected/"
+
+// The strips in a file of test/expected, which has a folder for each subject.
+fn expected(name: Str) -> Text {
+  (_, bytes) = expected_outputs.first_where(file => file.0 == "{name}.txt")
+    else panic("test/expected has no {name}.txt")
+  bytes.utf8_lossy()
+}
 
 fn with_tool(scene: fn()) {
   scenarios.run(
@@ -23,7 +30,7 @@ fn refusal(exit_code: u8, message: Str) -> CommandResult {
 test "prints a rider's strips" with scenarios {
   with_tool(() => {
     expect run_command("map riders --rider anneke")
-      == CommandResult { stdout: annekes_strips.utf8_lossy() }
+      == CommandResult { stdout: expected("main/anneke") }
   })
 }
 
@@ -31,7 +38,7 @@ test "prints every rider's unless some are chosen" with scenarios {
   with_tool(() => {
     everyone = run_command("map riders")
     expect everyone.stdout
-      == "{annekes_strips.utf8_lossy()}\n{run_command("map riders --rider Bram").stdout}"
+      == "{expected("main/anneke")}\n{run_command("map riders --rider Bram").stdout}"
     expect run_command("map riders --rider Bram --rider Anneke") == everyone
   })
 }
@@ -287,12 +294,6 @@ test "a name gets the room that's left in each caption, or is left out" with sce
   })
 }
 
-const high_water_strips: [u8] = embed "../test/closed/high_water.txt"
-const everyday_strips: [u8] = embed "../test/closed/everyday.txt"
-const two_names_strips: [u8] = embed "../test/closed/two_names.txt"
-const island_strips: [u8] = embed "../test/closed/island.txt"
-const no_ride_strips: [u8] = embed "../test/closed/no_ride.txt"
-
 const rhine = """
   junction 10 Driel
   junction 11 Heteren
@@ -323,14 +324,14 @@ test "with a group closed, the rides and their detours take none of its ferries"
   with_tool(() => {
     write_rhine("{rhine}\n{high_water}")
     expect run_command("map riders --closed 'High water'")
-      == CommandResult { stdout: high_water_strips.utf8_lossy() }
+      == CommandResult { stdout: expected("closed/high_water") }
   })
 }
 
 test "without --closed, a group changes nothing" with scenarios {
   with_tool(() => {
     write_rhine("{rhine}\n{each(high_water, "")}")
-    expect run_command("map riders") == CommandResult { stdout: everyday_strips.utf8_lossy() }
+    expect run_command("map riders") == CommandResult { stdout: expected("closed/everyday") }
   })
 }
 
@@ -344,7 +345,7 @@ test "a ride that's the same as usual still says what's closed, and its detours 
     write_file("riders", "rider Ann\nhome 10\nwork 20\nrider Liesbeth\nhome 10\nwork 20")
     expect run_command(
       "map riders --closed rijnbrug --closed STORM --rider Liesbeth --closed RIJNBRUG"
-    ) == CommandResult { stdout: two_names_strips.utf8_lossy() }
+    ) == CommandResult { stdout: expected("closed/two_names") }
   })
 }
 
@@ -369,7 +370,7 @@ test "a ride names the stop that it skips, and its detour only names a further o
       "rider Bo\nhome 1 Aalst\nstop 3 Eiland\nstop 3 Eiland\nstop-to-work 4 Polder\nwork 5 Cuijk",
     )
     expect run_command("map riders --closed Pont") == CommandResult {
-      stdout: island_strips.utf8_lossy(),
+      stdout: expected("closed/island"),
       stderr: "strips: warning: Bo's ride to work has no detour from 4 Polder if bridge Klapbrug is closed\n",
     }
   })
@@ -394,7 +395,7 @@ test "a ride that the closures cut off gets a warning, and the others are printe
       "rider Cas\nhome 3 Eiland\nwork 1 Aalst\nrider Dirk\nhome 1 Aalst\nwork 2 Beek",
     )
     result = run_command("map riders --closed Ice")
-    expect result.exit_code == 0 and result.stdout == no_ride_strips.utf8_lossy()
+    expect result.exit_code == 0 and result.stdout == expected("closed/no_ride")
     expect result.stderr.lines() == [
       "strips: warning: the closures leave no way for Cas's ride to work",
       "strips: warning: the closures leave no way for Cas's ride home",
@@ -434,12 +435,6 @@ test "an unknown name is a wrong command after --closed, and a mistake in a grou
   })
 }
 
-const jans_strips: [u8] = embed "../test/short/jan.txt"
-const two_words_strips: [u8] = embed "../test/short/two_words.txt"
-const chosen_strips: [u8] = embed "../test/short/chosen.txt"
-const closed_strips: [u8] = embed "../test/short/closed.txt"
-const too_long_strips: [u8] = embed "../test/short/too_long.txt"
-
 fn write_polder(commutes: [Str]) {
   write_file(
     "map",
@@ -460,7 +455,7 @@ fn write_polder(commutes: [Str]) {
 test "a short name is for the captions, and not for the titles or --rider" with scenarios {
   with_tool(() => {
     write_polder(["rider Jan van der Berg\nshort Jan\nhome 1 Aalst\nwork 2 Beek"])
-    expect run_command("map riders") == CommandResult { stdout: jans_strips.utf8_lossy() }
+    expect run_command("map riders") == CommandResult { stdout: expected("short_names/jan") }
     expect run_command("map riders --rider Jan") == refusal(2, "there's no rider named Jan")
   })
 }
@@ -471,7 +466,7 @@ test "a short name is printed as written, with one space between words" with sce
       "rider Annemarie de Wit\nhome 1 Aalst\nwork 4 Polder",
       "rider Pieter Jan Bakker\nhome 4 Polder\nwork 2 Beek\nshort   piet   B  # as on his bell",
     ])
-    expect run_command("map riders") == CommandResult { stdout: two_words_strips.utf8_lossy() }
+    expect run_command("map riders") == CommandResult { stdout: expected("short_names/two_words") }
   })
 }
 
@@ -482,14 +477,14 @@ test "warnings keep the full name, with or without --closed" with scenarios {
       "rider Elisabeth Smit\nshort Liesbeth\nhome 3 Eiland\nwork 4 Polder",
     ])
     chosen = run_command("map riders --rider 'elisabeth smit'")
-    expect chosen.exit_code == 0 and chosen.stdout == chosen_strips.utf8_lossy()
+    expect chosen.exit_code == 0 and chosen.stdout == expected("short_names/chosen")
     expect chosen.stderr.lines() == [
       "strips: warning: Elisabeth Smit's ride to work has no detour from 3 Eiland if ferry Veer is closed",
       "strips: warning: Elisabeth Smit's ride home has no detour from 2 Beek if ferry Veer is closed",
     ]
 
     closed = run_command("map riders --closed Veer")
-    expect closed.exit_code == 0 and closed.stdout == closed_strips.utf8_lossy()
+    expect closed.exit_code == 0 and closed.stdout == expected("short_names/closed")
     expect closed.stderr.lines() == [
       "strips: warning: the closures leave no way for Elisabeth Smit's ride to work",
       "strips: warning: the closures leave no way for Elisabeth Smit's ride home",
@@ -500,7 +495,7 @@ test "warnings keep the full name, with or without --closed" with scenarios {
 test "a short name that doesn't fit is shortened, even if the full name would fit" with scenarios {
   with_tool(() => {
     write_polder(["rider Bo\nshort Boudewijn\nhome 1 Aalst\nwork 2 Beek"])
-    expect run_command("map riders") == CommandResult { stdout: too_long_strips.utf8_lossy() }
+    expect run_command("map riders") == CommandResult { stdout: expected("short_names/too_long") }
   })
 }
 
@@ -639,9 +634,6 @@ test "a letter with a rare mark doesn't make a second crossing" with scenarios {
   })
 }
 
-const accepted_names_strips: [u8] = embed "../test/accepted/names.txt"
-const accepted_stops_strips: [u8] = embed "../test/accepted/stops.txt"
-
 test "comments, and names that only mention a ferry or a bridge, are accepted" with scenarios {
   with_tool(() => {
     write_file(
@@ -659,7 +651,7 @@ test "comments, and names that only mention a ferry or a bridge, are accepted" w
     )
     write_file("riders", "rider Bo\n  home 1\n  work 2\n")
     expect run_command("map riders --closed Pont")
-      == CommandResult { stdout: accepted_names_strips.utf8_lossy() }
+      == CommandResult { stdout: expected("crossing_names/comments_and_mentions") }
   })
 }
 
@@ -686,6 +678,6 @@ test "a lone stop for the ride home can be below 'work', and so can other stops"
           stop 3
         """,
     )
-    expect run_command("map riders") == CommandResult { stdout: accepted_stops_strips.utf8_lossy() }
+    expect run_command("map riders") == CommandResult { stdout: expected("stops/below_work") }
   })
 }

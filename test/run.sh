@@ -22,7 +22,7 @@ here=$(dirname "$0")
 cp "$here/../example/map.txt" "$here/../example/riders.txt" .
 
 expect_exit 0 "$PROGRAM" map.txt riders.txt --rider Anneke
-diff "$here/anneke.txt" out
+diff "$here/expected/main/anneke.txt" out
 
 expect_exit 2 "$PROGRAM" missing riders.txt
 expect_text err 'no such file or folder'
