@@ -180,31 +180,28 @@ test "--html saves a page, but never over an input or after a mistake" with scen
 }
 
 // The quickest way around the first crossing is over the second.
-fn write_two_crossings(first: Str, second: Str, last_link: Str = "1 <-> 2: 9000 m") {
-  write_file(
-    "map",
+fn two_crossings(first: Str, second: Str, last_link: Str = "1 <-> 2: 9000 m") -> Text {
+  """
+    junction 1 Dijk
+    junction 2 Veerhuis
+    junction 3 Molen
+    link 1 <-> 2: 300 m, {first}
+    link 1 <-> 3: 350 m, {second}
+    link 3 <-> 2: 400 m
+    link {last_link}
     """
-      junction 1 Dijk
-      junction 2 Veerhuis
-      junction 3 Molen
-      link 1 <-> 2: 300 m, {first}
-      link 1 <-> 3: 350 m, {second}
-      link 3 <-> 2: 400 m
-      link {last_link}
-      """,
-  )
-  write_file("riders", "rider Ann\nhome 1\nwork 2")
 }
 
 test "a map that spells a crossing in two ways is refused" with scenarios {
   advice = "so spell them the same, or rename one if they're different crossings"
   with_tool(() => {
-    write_two_crossings("ferry 't Schouw", "ferry ’t Schouw")
+    write_file("map", two_crossings("ferry 't Schouw", "ferry ’t Schouw"))
+    write_file("riders", "rider Ann\nhome 1\nwork 2")
     expect run_command("map riders")
       == refusal(1, "map:5: ferry ’t Schouw is too like ferry 't Schouw, {advice}")
 
     // It makes no difference that one is a bridge, or that nobody rides there.
-    write_two_crossings("ferry Mariënwaard-Zuid", "bridge marienwaard zuid")
+    write_file("map", two_crossings("ferry Mariënwaard-Zuid", "bridge marienwaard zuid"))
     write_file("riders", "rider Ann\nhome {each(1, 3)}\nwork 2")
     expect run_command("map riders")
       == refusal(1, "map:5: bridge marienwaard zuid is too like ferry Mariënwaard-Zuid, {advice}")
@@ -213,7 +210,11 @@ test "a map that spells a crossing in two ways is refused" with scenarios {
 
 test "a detour avoids PONT 1 along with Pont 1, but can take Pont 2" with scenarios {
   with_tool(() => {
-    write_two_crossings("ferry Pont 1", "ferry PONT   1", "1 <-> 3: 900 m, ferry Pont 2")
+    write_file(
+      "map",
+      two_crossings("ferry Pont 1", "ferry PONT   1", "1 <-> 3: 900 m, ferry Pont 2"),
+    )
+    write_file("riders", "rider Ann\nhome 1\nwork 2")
     result = run_command("map riders")
     expect result.exit_code == 0 and result.stderr == ""
     marks = result.stdout.lines().filter(line => line.has('~'))
@@ -223,13 +224,13 @@ test "a detour avoids PONT 1 along with Pont 1, but can take Pont 2" with scenar
 }
 
 // A one-way road through the junctions, with a long link from the last back to the first.
-fn write_ring(junctions: Int) {
+fn ring(junctions: Int) -> Text {
   var map = "junction 1 Plek\nlink {junctions} -> 1: 9000 m\n"
   for to in 2..=junctions {
     map.add("junction {to} Plek\nlink {to - 1} -> {to}: 500 m\n")
   }
 
-  write_file("map", map)
+  map
 }
 
 fn captions(arguments: Str) -> List<Text> {
@@ -240,7 +241,7 @@ fn captions(arguments: Str) -> List<Text> {
 
 test "riders whose names begin alike get their numbers in their captions" with scenarios {
   with_tool(() => {
-    write_two_crossings("ferry Pont", "ferry Pont")
+    write_file("map", two_crossings("ferry Pont", "ferry Pont"))
     write_file("riders", "rider Annelies\nhome 1\nwork 2\nrider Annemarie\nhome 1\nwork 2")
     expect captions("") == [
       "Annelies work 1/1",
@@ -258,7 +259,7 @@ test "riders whose names begin alike get their numbers in their captions" with s
 test "a rider's number is their position in the file, whoever is chosen" with scenarios {
   jans = "rider Jan van der Berg\nhome 1\nwork 3\nrider Jan van Dijk\nhome 3\nwork 1"
   with_tool(() => {
-    write_ring(3)
+    write_file("map", ring(3))
     write_file("riders", jans)
     expect captions("--panel-length 40") == [
       "#1 Jan … work 1/2",
@@ -279,7 +280,7 @@ test "a rider's number is their position in the file, whoever is chosen" with sc
 test "a name gets the room that's left in each caption, or is left out" with scenarios {
   marijke = "rider Marijke\nhome 1\nwork 36"
   with_tool(() => {
-    write_ring(36)
+    write_file("map", ring(36))
     write_file("riders", marijke)
     expect captions("--panel-length 40")
       == List.filled_by(9, at => "#1 Mar… work {at + 1}/10")
@@ -314,15 +315,12 @@ const rhine = """
   """
 
 const high_water = "group High water: Drielse Veer, Veerpont"
-
-fn write_rhine(map: Str) {
-  write_file("map", map)
-  write_file("riders", "rider Ann\nhome 10 Driel\nwork 20 Oosterbeek")
-}
+const ann_over_the_rhine = "rider Ann\nhome 10 Driel\nwork 20 Oosterbeek"
 
 test "with a group closed, the rides and their detours take none of its ferries" with scenarios {
   with_tool(() => {
-    write_rhine("{rhine}\n{high_water}")
+    write_file("map", "{rhine}\n{high_water}")
+    write_file("riders", ann_over_the_rhine)
     expect run_command("map riders --closed 'High water'")
       == CommandResult { stdout: expected("closed/high_water") }
   })
@@ -330,7 +328,8 @@ test "with a group closed, the rides and their detours take none of its ferries"
 
 test "without --closed, a group changes nothing" with scenarios {
   with_tool(() => {
-    write_rhine("{rhine}\n{each(high_water, "")}")
+    write_file("map", "{rhine}\n{each(high_water, "")}")
+    write_file("riders", ann_over_the_rhine)
     expect run_command("map riders") == CommandResult { stdout: expected("closed/everyday") }
   })
 }
@@ -425,36 +424,32 @@ test "a stop that's impossible with nothing closed is still a mistake" with scen
 
 test "an unknown name is a wrong command after --closed, and a mistake in a group" with scenarios {
   with_tool(() => {
-    write_rhine("{rhine}\n{high_water}")
+    write_file("map", "{rhine}\n{high_water}")
+    write_file("riders", ann_over_the_rhine)
     expect run_command("map riders --closed 'High water' --closed Drielse-Veer")
       == refusal(2, "the map has no crossing or group named Drielse-Veer")
 
-    write_rhine("{rhine}\ngroup High water: Drielse Veer, Veerpond")
+    write_file("map", "{rhine}\ngroup High water: Drielse Veer, Veerpond")
     expect run_command("map riders")
       == refusal(1, "map:17: the map has no crossing named 'Veerpond'")
   })
 }
 
-fn write_polder(commutes: [Str]) {
-  write_file(
-    "map",
-    """
-      junction 1 Aalst
-      junction 2 Beek
-      junction 3 Eiland
-      junction 4 Polder
-      link 1 Aalst <-> 2 Beek: 400 m, ferry Pont
-      link 1 Aalst <-> 4 Polder: 1500 m
-      link 4 Polder <-> 2 Beek: 1700 m
-      link 2 Beek <-> 3 Eiland: 250 m, ferry Veer
-      """,
-  )
-  write_file("riders", commutes.join("\n"))
-}
+const polder = """
+  junction 1 Aalst
+  junction 2 Beek
+  junction 3 Eiland
+  junction 4 Polder
+  link 1 Aalst <-> 2 Beek: 400 m, ferry Pont
+  link 1 Aalst <-> 4 Polder: 1500 m
+  link 4 Polder <-> 2 Beek: 1700 m
+  link 2 Beek <-> 3 Eiland: 250 m, ferry Veer
+  """
 
 test "a short name is for the captions, and not for the titles or --rider" with scenarios {
   with_tool(() => {
-    write_polder(["rider Jan van der Berg\nshort Jan\nhome 1 Aalst\nwork 2 Beek"])
+    write_file("map", polder)
+    write_file("riders", "rider Jan van der Berg\nshort Jan\nhome 1 Aalst\nwork 2 Beek")
     expect run_command("map riders") == CommandResult { stdout: expected("short_names/jan") }
     expect run_command("map riders --rider Jan") == refusal(2, "there's no rider named Jan")
   })
@@ -462,20 +457,24 @@ test "a short name is for the captions, and not for the titles or --rider" with 
 
 test "a short name is printed as written, with one space between words" with scenarios {
   with_tool(() => {
-    write_polder([
-      "rider Annemarie de Wit\nhome 1 Aalst\nwork 4 Polder",
-      "rider Pieter Jan Bakker\nhome 4 Polder\nwork 2 Beek\nshort   piet   B  # as on his bell",
-    ])
+    write_file("map", polder)
+    write_file(
+      "riders",
+      "rider Annemarie de Wit\nhome 1 Aalst\nwork 4 Polder\n"
+        + "rider Pieter Jan Bakker\nhome 4 Polder\nwork 2 Beek\nshort   piet   B  # as on his bell",
+    )
     expect run_command("map riders") == CommandResult { stdout: expected("short_names/two_words") }
   })
 }
 
 test "warnings keep the full name, with or without --closed" with scenarios {
   with_tool(() => {
-    write_polder([
-      "rider Annemarie de Wit\nshort Mieke\nhome 1 Aalst\nwork 4 Polder",
-      "rider Elisabeth Smit\nshort Liesbeth\nhome 3 Eiland\nwork 4 Polder",
-    ])
+    write_file("map", polder)
+    write_file(
+      "riders",
+      "rider Annemarie de Wit\nshort Mieke\nhome 1 Aalst\nwork 4 Polder\n"
+        + "rider Elisabeth Smit\nshort Liesbeth\nhome 3 Eiland\nwork 4 Polder",
+    )
     chosen = run_command("map riders --rider 'elisabeth smit'")
     expect chosen.exit_code == 0 and chosen.stdout == expected("short_names/chosen")
     expect chosen.stderr.lines() == [
@@ -494,7 +493,8 @@ test "warnings keep the full name, with or without --closed" with scenarios {
 
 test "a short name that doesn't fit is shortened, even if the full name would fit" with scenarios {
   with_tool(() => {
-    write_polder(["rider Bo\nshort Boudewijn\nhome 1 Aalst\nwork 2 Beek"])
+    write_file("map", polder)
+    write_file("riders", "rider Bo\nshort Boudewijn\nhome 1 Aalst\nwork 2 Beek")
     expect run_command("map riders") == CommandResult { stdout: expected("short_names/too_long") }
   })
 }
@@ -502,11 +502,12 @@ test "a short name that doesn't fit is shortened, even if the full name would fi
 test "a second or empty 'short' line is a mistake, and errors keep the full name" with scenarios {
   jan = "rider Jan van der Berg\nshort Jan\nhome 1\nwork 2"
   with_tool(() => {
-    write_polder([jan, "short Jantje"])
+    write_file("map", polder)
+    write_file("riders", "{jan}\nshort Jantje")
     expect run_command("map riders")
       == refusal(1, "riders:5: Jan van der Berg already has a 'short' line")
 
-    write_polder([jan, "rider Annemarie de Wit\nhome 1\nshort\nwork 4"])
+    write_file("riders", "{jan}\nrider Annemarie de Wit\nhome 1\nshort\nwork 4")
     expect run_command("map riders")
       == refusal(1, "riders:7: expected a short name for Annemarie de Wit, as in 'short Jan'")
 
@@ -519,10 +520,12 @@ test "a second or empty 'short' line is a mistake, and errors keep the full name
 
 test "riders with the same short name get their numbers, whoever is chosen" with scenarios {
   with_tool(() => {
-    write_polder([
-      "rider Jan van der Berg\nshort Jan\nhome 1\nwork 2",
-      "rider Jan van Dijk\nshort Jan\nhome 3\nwork 4",
-    ])
+    write_file("map", polder)
+    write_file(
+      "riders",
+      "rider Jan van der Berg\nshort Jan\nhome 1\nwork 2\n"
+        + "rider Jan van Dijk\nshort Jan\nhome 3\nwork 4",
+    )
     expect captions("--rider 'Jan van der Berg'")
       == ["#1 Jan work 1/1", "#1 Jan A 1/1", "#1 Jan home 1/1", "#1 Jan B 1/1"]
     expect captions_in(run_command("map riders --closed Veer --width 80").stdout) == [
@@ -538,33 +541,34 @@ test "riders with the same short name get their numbers, whoever is chosen" with
 
 test "a rider keeps their captions if their full name is another's short name" with scenarios {
   with_tool(() => {
-    write_polder([
-      "rider Elisabeth Smit\nshort Liesbeth\nhome 1\nwork 4",
-      "rider Liesbeth\nhome 2\nwork 4",
-    ])
+    write_file("map", polder)
+    write_file(
+      "riders",
+      "rider Elisabeth Smit\nshort Liesbeth\nhome 1\nwork 4\nrider Liesbeth\nhome 2\nwork 4",
+    )
     expect captions("")
       == ["#1 Lies… work 1/1", "#1 Lies… home 1/1", "Liesbeth work 1/1", "Liesbeth home 1/1"]
   })
 }
 
-// Zuid and Noord, with these lines from line 3 on, and a rider from one to the other.
-fn write_river(lines: [Str]) {
-  write_file("map", "junction 1 Zuid\njunction 2 Noord\n{lines.join("\n")}\n")
-  write_file("riders", "rider Bo\n  home 1\n  work 2\n")
-}
+// Zuid and Noord, with these lines from line 3 on.
+fn river(lines: [Str]) -> Text { "junction 1 Zuid\njunction 2 Noord\n{lines.join("\n")}\n" }
+
+const bo_over_the_river = "rider Bo\n  home 1\n  work 2\n"
 
 test "a name with '#' in it is refused, and not cut short" with scenarios {
   advice =
     "a name can't contain '#', so leave it out, or put a space after it if it starts a comment"
   with_tool(() => {
-    write_river([
+    write_file("map", river([
       "link 1 -> 2: 100 m, ferry Pont 1",
       "link 2 -> 1: 100 m, ferry Pont #1",
       "link 1 <-> 2: 900 m",
-    ])
+    ]))
+    write_file("riders", bo_over_the_river)
     expect run_command("map riders --closed 'Pont 1'") == refusal(1, "map:4: {advice}")
 
-    write_river(["link 1 <-> 2: 900 m"])
+    write_file("map", river(["link 1 <-> 2: 900 m"]))
     write_file("riders", "#Our riders\nrider Jan de Wit\n  short Jan#2\n  home 1\n  work 2\n")
     expect run_command("map riders") == refusal(1, "riders:3: {advice}")
   })
@@ -572,13 +576,14 @@ test "a name with '#' in it is refused, and not cut short" with scenarios {
 
 test "a second crossing in brackets or after a bar is refused" with scenarios {
   with_tool(() => {
-    write_river([
+    write_file("map", river([
       "junction 3 Eiland",
       "link 1 <-> 2: 100 m, ferry Pont",
       "link 1 <-> 3: 100 m, ferry {each("Pont (bridge Brug)", "Pont|bridge Brug")}",
       "link 3 <-> 2: 50 m",
       "link 1 <-> 2: 900 m",
-    ])
+    ]))
+    write_file("riders", bo_over_the_river)
     expect run_command("map riders --closed Pont")
       == refusal(1, "map:5: a link can only have one crossing, so put a junction between them")
   })
@@ -608,10 +613,11 @@ test "stops for the ride home below 'work' are refused, and not taken backward" 
 
 test "a link that has run into a crossing's name is refused" with scenarios {
   with_tool(() => {
-    write_river([
+    write_file("map", river([
       "link 1 -> 2: 100 m, ferry Pont",
       "link 2 -> 1: 100 m, ferry Pontlink 1 <-> 2: 900 m",
-    ])
+    ]))
+    write_file("riders", bo_over_the_river)
     expect run_command("map riders --closed Pont") == refusal(
       1,
       "map:4: a crossing's name can't contain ':' or '->', "
@@ -624,11 +630,12 @@ test "a letter with a rare mark doesn't make a second crossing" with scenarios {
   name = each("Sa\u{26b}a", "\u{a7a8}ala")
   advice = "so spell them the same, or rename one if they're different crossings"
   with_tool(() => {
-    write_river([
+    write_file("map", river([
       "link 1 -> 2: 100 m, ferry Sala",
       "link 2 -> 1: 100 m, ferry {name}",
       "link 1 <-> 2: 900 m",
-    ])
+    ]))
+    write_file("riders", bo_over_the_river)
     expect run_command("map riders --closed Sala")
       == refusal(1, "map:4: ferry {name} is too like ferry Sala, {advice}")
   })
@@ -649,7 +656,7 @@ test "comments, and names that only mention a ferry or a bridge, are accepted" w
         link 1 <-> 2: 400 m, ferry Pont (Bridge Brug)
         """,
     )
-    write_file("riders", "rider Bo\n  home 1\n  work 2\n")
+    write_file("riders", bo_over_the_river)
     expect run_command("map riders --closed Pont")
       == CommandResult { stdout: expected("crossing_names/comments_and_mentions") }
   })
