@@ -60,6 +60,24 @@ test "nothing is written if a rider can't get home" with scenarios {
   })
 }
 
+test "the smallest strips split a long name, and give long distances a line each" with scenarios {
+  with_tool(() => {
+    write_file(
+      "map",
+      """
+        junction 1 Gasselternijveenschemond
+        junction 345 Ver
+        junction 2 Thuis
+        link 1 Gasselternijveenschemond <-> 345 Ver: 4294967295 m
+        link 345 Ver <-> 2 Thuis: 1 m
+        """,
+    )
+    write_file("riders", "rider Dirk\n  home 1 Gasselternijveenschemond\n  work 2 Thuis\n")
+    expect run_command("map riders --width 32 --panel-length 40")
+      == CommandResult { stdout: expected("main/smallest") }
+  })
+}
+
 test "a mistake is reported with its file and line" with scenarios {
   with_tool(() => {
     write_file("empty", "# nobody yet")
@@ -71,6 +89,25 @@ test "a mistake is reported with its file and line" with scenarios {
       "vague:2: several junctions are numbered 12, so write one of: 12 Hembrug, 12 Oostzaan",
     )
     expect run_command("map empty") == refusal(1, "empty: there are no riders")
+  })
+}
+
+test "a rider's work can't be a number that several junctions share" with scenarios {
+  with_tool(() => {
+    write_file(
+      "map",
+      """
+        junction 1 Zuid
+        junction 2 Noord
+        junction 2 Polder
+        link 1 <-> 2 Noord: 100 m
+        """,
+    )
+    write_file("riders", "rider Bo\n  home 1\n  work 2\n")
+    expect run_command("map riders") == refusal(
+      1,
+      "riders:3: several junctions are numbered 2, so write one of: 2 Noord, 2 Polder",
+    )
   })
 }
 

@@ -82,6 +82,32 @@ test "a ride names the stop that it skips, and its detour only names a further o
   })
 }
 
+test "a ride can pass a stop that it says it skips" with scenarios {
+  with_tool(() => {
+    write_file(
+      "map",
+      """
+        junction 1 Aalst
+        junction 2 Beek
+        junction 3 Cuijk
+        junction 4 Driel
+        link 1 Aalst <-> 3 Cuijk: 400 m
+        link 3 Cuijk -> 2 Beek: 300 m
+        link 2 Beek <-> 4 Driel: 500 m
+        link 2 Beek -> 3 Cuijk: 100 m, ferry Pont
+        """,
+    )
+    write_file(
+      "riders",
+      "rider Eva\n  home 1 Aalst\n  stop-to-work 2 Beek\n  stop-to-work 3 Cuijk\n  work 4 Driel\n",
+    )
+    expect run_command("map riders --closed Pont") == CommandResult {
+      stdout: expected("closed/passed_stop"),
+      stderr: "strips: warning: the closures leave no way for Eva's ride home\n",
+    }
+  })
+}
+
 test "a ride that the closures cut off gets a warning, and the others are printed" with scenarios {
   with_tool(() => {
     write_file(

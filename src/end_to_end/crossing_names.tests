@@ -81,6 +81,15 @@ test "a second crossing in brackets or after a bar is refused" with scenarios {
   })
 }
 
+test "a second crossing in a list is refused, even if its name has no letters" with scenarios {
+  with_tool(() => {
+    write_file("map", river(["link 1 <-> 2: 100 m, ferry Pont + bridge ?"]))
+    write_file("riders", bo_over_the_river)
+    expect run_command("map riders")
+      == refusal(1, "map:3: a link can only have one crossing, so put a junction between them")
+  })
+}
+
 test "a link that has run into a crossing's name is refused" with scenarios {
   with_tool(() => {
     write_file("map", river([

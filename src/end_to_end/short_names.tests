@@ -118,3 +118,34 @@ test "a rider keeps their captions if their full name is another's short name" w
       == ["#1 Lies… work 1/1", "#1 Lies… home 1/1", "Liesbeth work 1/1", "Liesbeth home 1/1"]
   })
 }
+
+test "--rider goes by full names, even if one is also a shared short name" with scenarios {
+  with_tool(() => {
+    write_file(
+      "map",
+      """
+        junction 1 Aalst
+        junction 2 Beek
+        link 1 Aalst <-> 2 Beek: 500 m
+        """,
+    )
+    write_file(
+      "riders",
+      """
+        rider Jan de Wit
+          short Jan
+          home 1 Aalst
+          work 2 Beek
+        rider Jan Smit
+          short Jan
+          home 2 Beek
+          work 1 Aalst
+        rider Jan
+          home 1 Aalst
+          work 2 Beek
+        """,
+    )
+    expect run_command("map riders --rider 'jan  smit' --rider Jan")
+      == CommandResult { stdout: expected("short_names/namesakes") }
+  })
+}
