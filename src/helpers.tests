@@ -1,8 +1,11 @@
-// Small maps for tests. A junction's id is the same as its number.
+// What the tests share: small maps, strips that no ride was planned for, and ways to read a result.
 import ./map_file
 import ./network { Link, Network }
 import ./route { Visit }
+import ./statements { Mistake }
+import ./strip { Entry, Strip }
 
+// A junction's id is the same as its number.
 pub fn map_of(links: [Str]) -> Network {
   var text = ""
   for number in 0..10 { text.add("junction {number} Place {number}\n") }
@@ -63,6 +66,27 @@ pub fn shortest(links: [Link], from: Int, to: Int) -> Int? {
 fn improve(edit best: Map<Int, Int>, from: Int, to: Int, meters: Int) {
   total = (best.get(from) else return) + meters
   best[to] = min(total, best.get(to) else total)
+}
+
+pub fn entry(number: Int, meters: Int, place: Text? = none) -> Entry {
+  Entry { crossing: none, number, place, leg: 5, meters, is_stop: false, alerts: [] }
+}
+
+pub fn strip_of(entries: List<Entry>) -> Strip {
+  Strip {
+    rider: "Anneke van der Meer",
+    rider_number: 7,
+    label: "home",
+    heading: [],
+    entries,
+    ending: [],
+  }
+}
+
+// As in "4: the map has no junction 56".
+pub fn complaint(read_file: fn() fails Mistake) -> Text {
+  read_file() catch e { return "{e.line}: {e.message}" }
+  "no mistake"
 }
 
 // In the text, a caption is the line below a strip's top edge or a fold.

@@ -1,26 +1,7 @@
-import ./strip { Entry }
+import ./helpers { entry, strip_of }
 
 fn page_for(junctions: Int, place: Text? = none, format: Format = Format {}) -> Text {
-  entry = Entry {
-    crossing: none,
-    number: 12,
-    place,
-    leg: 5,
-    meters: 70,
-    is_stop: false,
-    alerts: [],
-  }
-
-  strip = Strip {
-    rider: "Ann",
-    rider_number: 1,
-    label: "A",
-    heading: [],
-    entries: List.filled(junctions, entry),
-    ending: [],
-  }
-
-  draw([strip], format)
+  draw([strip_of(List.filled(junctions, entry(12, 70, place)))], format)
 }
 
 test "one unit of the drawing is a millimeter, and a strip has the size that was asked for" {

@@ -1,20 +1,7 @@
+import ./helpers { entry, strip_of }
+
 fn wrapped(text: Str, columns: Int, style: Style = :plain) -> List<Text> {
   wrap(style, text, columns).filter_map(row => if row is :words(_, line) { line } else { none })
-}
-
-fn entry(number: Int, meters: Int, place: Text? = none) -> Entry {
-  Entry { crossing: none, number, place, leg: 5, meters, is_stop: false, alerts: [] }
-}
-
-fn strip_of(entries: List<Entry>) -> Strip {
-  Strip {
-    rider: "Anneke van der Meer",
-    rider_number: 7,
-    label: "home",
-    heading: [],
-    entries,
-    ending: [],
-  }
 }
 
 test "wraps at spaces, and keeps a distance with its unit" {

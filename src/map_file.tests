@@ -1,16 +1,12 @@
 import unicode
+import ./helpers { complaint }
 import ./statements { Mistake }
 
 const junctions = "junction 12 Zaandam\njunction 34 Oostzaan\njunction 12 Den Ilp\n"
 
-// The message for a mistake in the line that follows `junctions`.
-fn complaint(line: Str) -> Text {
-  _ = read(junctions + line) catch e {
-    expect e.line == 4
-    return e.message
-  }
-
-  "no mistake"
+// The line comes after `junctions`, so it's line 4.
+fn complaint_about(line: Str) -> Text {
+  complaint(() => { _ = read(junctions + line) })
 }
 
 test "reads two-way links, one-way links and crossings" {
@@ -44,28 +40,31 @@ test "a junction further down makes a bare number ambiguous" {
 }
 
 test "mistakes in a junction" {
-  expect complaint("junktion 5 A") == "expected 'junction', 'link' or 'group', but found 'junktion'"
-  expect complaint("junction 5").starts_with("a junction needs a place name")
-  expect complaint("junction -5 A") == "expected a junction's number, but found '-5'"
-  expect complaint("junction 012 den  ILP") == "junction 12 den ILP is already on the map"
-  expect complaint(each("junction 5 A: B", "junction 5 A->B")).starts_with("a place name can't")
-  expect complaint(each("junction 12 Zaan\u{200b}dam", "junction 5 \u{1b}[2J"))
-    .contains("invisible")
+  expect complaint_about("junktion 5 A")
+    == "4: expected 'junction', 'link' or 'group', but found 'junktion'"
+  expect complaint_about("junction 5").starts_with("4: a junction needs a place name")
+  expect complaint_about("junction -5 A") == "4: expected a junction's number, but found '-5'"
+  expect complaint_about("junction 012 den  ILP") == "4: junction 12 den ILP is already on the map"
+  expect complaint_about(each("junction 5 A: B", "junction 5 A->B"))
+    .starts_with("4: a place name can't")
+  expect complaint_about(each("junction 12 Zaan\u{200b}dam", "junction 5 \u{1b}[2J"))
+    == "4: the line has a control character or an invisible one"
 }
 
 test "mistakes in a link" {
-  expect complaint("link 34 <-> 56: 5 m") == "the map has no junction 56"
-  expect complaint("link 34 <-> 12 Ilp: 5 m")
-    == "the map has no junction 12 Ilp, only: 12 Zaandam, 12 Den Ilp"
-  expect complaint("link 34 <-> 34 Oostzaan: 5 m") == "a link has to join two different junctions"
-  expect complaint(each("link", "link 34 <- 12 Zaandam: 5 m", "link 34 -> 12 Zaandam 5 m"))
-    .starts_with("expected a link")
+  expect complaint_about("link 34 <-> 56: 5 m") == "4: the map has no junction 56"
+  expect complaint_about("link 34 <-> 12 Ilp: 5 m")
+    == "4: the map has no junction 12 Ilp, only: 12 Zaandam, 12 Den Ilp"
+  expect complaint_about("link 34 <-> 34 Oostzaan: 5 m")
+    == "4: a link has to join two different junctions"
+  expect complaint_about(each("link", "link 34 <- 12 Zaandam: 5 m", "link 34 -> 12 Zaandam 5 m"))
+    .starts_with("4: expected a link")
 
   link = "link 34 -> 12 Zaandam:"
   distance = each("", "5", "0 m", "-5 m", "1.200 m", "1,200 m", "2 km", "4294967296 m")
-  expect complaint("{link} {distance}").starts_with("expected whole meters")
-  expect complaint("{link} 5 m, {each("", "ferry", "tunnel X")}")
-    .starts_with("expected 'ferry NAME'")
+  expect complaint_about("{link} {distance}").starts_with("4: expected whole meters")
+  expect complaint_about("{link} 5 m, {each("", "ferry", "tunnel X")}")
+    .starts_with("4: expected 'ferry NAME'")
 }
 
 test "a crossing has one kind" {
@@ -77,8 +76,8 @@ test "a crossing has one kind" {
 }
 
 test "a second crossing on a link isn't taken for more of the first one's name" {
-  expect complaint("link 34 -> 12 Zaandam: 900 m, ferry Pont, bridge Brug")
-    == "a link can only have one crossing, so put a junction between them"
+  expect complaint_about("link 34 -> 12 Zaandam: 900 m, ferry Pont, bridge Brug")
+    == "4: a link can only have one crossing, so put a junction between them"
 }
 
 const crossings: List<Text> = ["ferry Pont", "ferry Het Schouw", "bridge Cambridge Road bridge"]
@@ -137,9 +136,9 @@ test "a name is refused just if it has the word ferry or bridge, and a letter or
   }
 
   name = tokens.map(token => token.text).join("")
-  expect complaint("link 34 -> 12 Zaandam: 5 m, ferry Pont {name}")
+  expect complaint_about("link 34 -> 12 Zaandam: 5 m, ferry Pont {name}")
     == if names_another {
-      "a link can only have one crossing, so put a junction between them"
+      "4: a link can only have one crossing, so put a junction between them"
     } else {
       "no mistake"
     }
@@ -268,25 +267,28 @@ test "a group can be anywhere, and its members are compared like any name" {
 }
 
 // The group's line comes before the links that name the crossings.
-fn group_complaint(rest: Str) -> Text { complaint("group {rest}\n{river}") }
+fn complaint_about_group(rest: Str) -> Text { complaint_about("group {rest}\n{river}") }
 
 test "mistakes in a group" {
-  expect group_complaint(each("", "Ice", "Ice Zuid Pont", ": Zuid Pont"))
-    .starts_with("expected a group such as")
-  expect group_complaint("A->B: Zuid Pont") == "a group's name can't contain ':' or '->'"
-  expect group_complaint("I\u{200b}ce: Zuid Pont").contains("invisible")
-  expect group_complaint(each("Ice:", "Ice:  # later")) == "group Ice needs at least one crossing"
+  expect complaint_about_group(each("", "Ice", "Ice Zuid Pont", ": Zuid Pont"))
+    .starts_with("4: expected a group such as")
+  expect complaint_about_group("A->B: Zuid Pont") == "4: a group's name can't contain ':' or '->'"
+  expect complaint_about_group("I\u{200b}ce: Zuid Pont")
+    == "4: the line has a control character or an invisible one"
+  expect complaint_about_group(each("Ice:", "Ice:  # later"))
+    == "4: group Ice needs at least one crossing"
 }
 
 test "a group's members have to be crossings on the map" {
   member = each("", "Zuid Pond", "Zuid-Pont", "ferry Zuid Pont", "Ice", "Oostzaan", "x: Zuid Pont")
-  expect group_complaint("Ice: Zuid Pont, {member}") == "the map has no crossing named '{member}'"
+  expect complaint_about_group("Ice: Zuid Pont, {member}")
+    == "4: the map has no crossing named '{member}'"
 }
 
 test "a group's name can't be the same as or like a crossing's or an earlier group's" {
   name = each("Zuid Pont", "ZUID PONT", "Zuid-Pont", "Züidpont")
-  expect group_complaint("{name}: Zuid Pont")
-    == "group {name} needs a name that's less like ferry Zuid Pont"
+  expect complaint_about_group("{name}: Zuid Pont")
+    == "4: group {name} needs a name that's less like ferry Zuid Pont"
 
   second = each("High water", "high WATER", "High-water")
   expect read(
@@ -296,5 +298,5 @@ test "a group's name can't be the same as or like a crossing's or an earlier gro
     message: "group {second} needs a name that's less like group High water",
   }
 
-  expect group_complaint("Oostzaan: Zuid Pont") == "no mistake"
+  expect complaint_about_group("Oostzaan: Zuid Pont") == "no mistake"
 }

@@ -1,9 +1,8 @@
-import ./helpers { map_of }
+import ./helpers { complaint, map_of }
 import ./map_file
 
-fn complaint(text: Str) -> Text {
-  _ = read(text, map_of([])) catch e { return "{e.line}: {e.message}" }
-  "no mistake"
+fn complaint_about(file: Str) -> Text {
+  complaint(() => { _ = read(file, map_of([])) })
 }
 
 test "reads several riders" {
@@ -47,7 +46,7 @@ test "stops are taken from home to work, unless they could be in the order of th
   late = positions.filter(at => at >= above_work and stops[at] == :to_home)
   if late.first() is some(first) and homeward.size > 1 {
     index = all.find_last_where(line => line == "stop-to-home {first}") else panic("it's listed")
-    expect complaint(all.join("\n")).starts_with("{index + 1}: B's stops go above 'work'")
+    expect complaint_about(all.join("\n")).starts_with("{index + 1}: B's stops go above 'work'")
   } else {
     rider = read(all.join("\n"), map_of([]))[1]
     expect rider.itinerary(:to_work).stops == positions.filter(at => stops[at].is_on_ride_to_work)
@@ -82,14 +81,15 @@ test "a shared number needs its place name" {
 }
 
 test "mistakes" {
-  expect complaint(each("home 1", "rider")) == "1: expected a rider's name, as in 'rider Anneke'"
-  expect complaint("rider A\nwork 1\nrider B\nhome 2") == "1: A needs a 'home' line"
-  expect complaint("rider A\nhome 1") == "1: A needs a 'work' line"
-  expect complaint("rider A\nhome 1\nwork 2\nhome 3") == "4: A already has a 'home' line"
-  expect complaint("rider A\nhome 1\nwork 2\nrider a") == "4: there's already a rider named a"
-  expect complaint("rider A\nvia 1").starts_with("2: expected 'rider', 'home'")
-  expect complaint("rider A\nstop 77") == "2: the map has no junction 77"
-  expect complaint("rider A\nstop 1 2") == "2: the map has no junction 1 2, only: 1 Place 1"
+  expect complaint_about(each("home 1", "rider"))
+    == "1: expected a rider's name, as in 'rider Anneke'"
+  expect complaint_about("rider A\nwork 1\nrider B\nhome 2") == "1: A needs a 'home' line"
+  expect complaint_about("rider A\nhome 1") == "1: A needs a 'work' line"
+  expect complaint_about("rider A\nhome 1\nwork 2\nhome 3") == "4: A already has a 'home' line"
+  expect complaint_about("rider A\nhome 1\nwork 2\nrider a") == "4: there's already a rider named a"
+  expect complaint_about("rider A\nvia 1").starts_with("2: expected 'rider', 'home'")
+  expect complaint_about("rider A\nstop 77") == "2: the map has no junction 77"
+  expect complaint_about("rider A\nstop 1 2") == "2: the map has no junction 1 2, only: 1 Place 1"
 }
 
 test "a name from the command line is spaced like one from the file" {
@@ -120,15 +120,15 @@ test "a short name can be anywhere among a rider's lines, and is only that rider
 
 test "mistakes in a short name" {
   rider = "rider A\nhome 1\nwork 2"
-  expect complaint("{rider}\nshort{each("", " \u{a0}", " # 1", "\nshort B")}")
+  expect complaint_about("{rider}\nshort{each("", " \u{a0}", " # 1", "\nshort B")}")
     == "4: expected a short name for A, as in 'short Jan'"
-  expect complaint("{rider}\nshort #1").starts_with("4: a name can't contain '#'")
-  expect complaint("{rider}\nshort B\nshort {each("B", "C", "")}")
+  expect complaint_about("{rider}\nshort #1").starts_with("4: a name can't contain '#'")
+  expect complaint_about("{rider}\nshort B\nshort {each("B", "C", "")}")
     == "5: A already has a 'short' line"
-  expect complaint("{rider}\nshort B\u{200b}")
+  expect complaint_about("{rider}\nshort B\u{200b}")
     == "4: the line has a control character or an invisible one"
-  expect complaint("short B\n{rider}") == "1: expected a rider's name, as in 'rider Anneke'"
-  expect complaint("{rider}\nshrot B").ends_with(" or 'short', but found 'shrot'")
+  expect complaint_about("short B\n{rider}") == "1: expected a rider's name, as in 'rider Anneke'"
+  expect complaint_about("{rider}\nshrot B").ends_with(" or 'short', but found 'shrot'")
 }
 
 // The numbers of the riders whose short names are shared.

@@ -1,23 +1,12 @@
-import ./strip { Entry }
+import ./helpers { entry, strip_of }
 
-fn strip_of(junctions: Int) -> Strip {
-  entries = List.filled_by(junctions, number => {
-    Entry {
-      crossing: none,
-      number,
-      place: none,
-      leg: 1,
-      meters: number,
-      is_stop: false,
-      alerts: [],
-    }
-  })
-
-  Strip { rider: "Ann", rider_number: 1, label: "work", heading: [], entries, ending: [] }
+fn strip_through(junctions: Int) -> Strip {
+  strip_of(List.filled_by(junctions, number => entry(number, number)))
 }
 
 test "a strip that's longer than a sheet is cut into pieces with tabs" {
-  [sheet] = arrange([strip_of(30), strip_of(1)], Format {}) else panic("it fits on one sheet")
+  [sheet] =
+    arrange([strip_through(30), strip_through(1)], Format {}) else panic("it fits on one sheet")
   expect sheet.map(each => (each.left, each.top, each.piece.panels.size, each.piece.has_tab))
     == [(0, 0, 3, true), (38, 0, 1, false), (38, 82, 1, false)]
 }
@@ -27,7 +16,7 @@ test "every panel is placed once, on the paper, and no two pieces overlap" (
   format: Format,
 ) {
   set_time_limit(120s)
-  strips = sizes.map(size => strip_of(size))
+  strips = sizes.map(size => strip_through(size))
   sheets = arrange(strips, format)
   expect sheets.flat_map(sheet => sheet.flat_map(placed => placed.piece.panels))
     == strips.flat_map(strip => layout.panels(strip, format))
