@@ -128,6 +128,6 @@ The rest is only tested:
 - Choosing riders by `--rider`. That `--closed` accepts every name on the map whatever its case and spacing, and that the "Closed" line has them in order and once each. The warnings and the exit codes.
 - The captions: that they have the right name and number, and the star with `--closed`. That no two match, even if riders share a short name, and that short names change nothing else.
 - Where lines break and folds fall, that a line fits the strip's width and a panel's lines fit between its folds, and arranging strips on sheets.
-- Drawing the text and the page. src/readback.tests reads both back at generated sizes, measures each line and compares their captions. test/country.py checks what's printed for 300 riders against a map of 10,000 junctions, with and without closures. The page hasn't been tried in a browser or on a printer.
+- Drawing the text and the page. src/readback_wording.tests and src/readback_captions.tests read both back at generated sizes, measure each line and compare their captions. test/country.py checks what's printed for 300 riders against a map of 10,000 junctions, with and without closures. The page hasn't been tried in a browser or on a printer.
 
 NOTES.md has the finer rules, and REVIEWS.md has what reviews have found.

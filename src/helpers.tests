@@ -1,4 +1,4 @@
-// What the tests share: small maps, strips that no ride was planned for, and ways to read a result.
+// What the tests share: small maps, a slow model, plain strips and a way to show a mistake.
 import ./map_file
 import ./network { Link, Network }
 import ./route { Visit }
@@ -87,16 +87,4 @@ pub fn strip_of(entries: List<Entry>) -> Strip {
 pub fn complaint(read_file: fn() fails Mistake) -> Text {
   read_file() catch e { return "{e.line}: {e.message}" }
   "no mistake"
-}
-
-// In the text, a caption is the line below a strip's top edge or a fold.
-pub fn captions_in(text: Str) -> List<Text> {
-  var captions = List<Text>(), is_in_panel = false
-  for line in text.lines() {
-    inside = line.strip_prefix("| ")?.strip_suffix(" |")
-    if not is_in_panel and inside is some(caption) { captions.push(caption.trim()) }
-    is_in_panel = inside is not none
-  }
-
-  captions
 }

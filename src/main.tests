@@ -2,7 +2,7 @@
 // its options, its files and its exit codes. end_to_end/ has a file for each other subject.
 import tasks
 import server/scenarios { CommandResult, run_command, start_command, write_file }
-import ./helpers { captions_in }
+import ./drawn { captions_in }
 
 const example_map: [u8] = embed "../example/map.txt"
 const example_riders: [u8] = embed "../example/riders.txt"

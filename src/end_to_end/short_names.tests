@@ -1,6 +1,6 @@
 // What a rider's `short` line changes, and what it doesn't.
 import server/scenarios { CommandResult, run_command, write_file }
-import ../helpers { captions_in }
+import ../drawn { captions_in }
 import ../main { captions, expected, refusal, with_tool }
 
 const polder = """
