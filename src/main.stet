@@ -12,6 +12,7 @@ import ./layout { Format, PanelLength, Width }
 import ./map_file
 import ./network { Network }
 import ./riders { Rider }
+import ./riders_file
 import ./statements { Mistake }
 import ./strip { Strip }
 import ./text_strips
@@ -96,7 +97,7 @@ spec fn are_commutes(network: Network, known: Closures?, chosen: [Rider], strips
 // the chosen riders of those that were read.
 spec fn were_planned(options: Options, strips: [Strip]) -> Bool {
   any map_file.read(_) returned network {
-    any riders.read(_, _) returned everyone {
+    any riders_file.read(_, _) returned everyone {
       any choose(among, names) returned chosen {
         among == everyone
           and names == options.rider
@@ -147,7 +148,7 @@ fn run(options: Options) {
   if page_path is some(page) { refuse_to_overwrite(page, [map_path, riders_path]) }
 
   network = map_file.read(read_file(map_path)) catch Mistake(e) { fail mistake_in(map_path, e) }
-  everyone = riders.read(read_file(riders_path), network) catch Mistake(e) {
+  everyone = riders_file.read(read_file(riders_path), network) catch Mistake(e) {
     fail mistake_in(riders_path, e)
   }
 

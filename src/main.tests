@@ -165,7 +165,8 @@ test "damaged input doesn't crash or hang the program" (
 fn output_size(map: Str, commutes: Str) -> Int {
   {
     network = map_file.read(map)
-    strips = riders.read(commutes, network).flat_map(rider => commute.plan(network, rider).strips)
+    strips =
+      riders_file.read(commutes, network).flat_map(rider => commute.plan(network, rider).strips)
     text_strips.draw(strips, Format {}).size
   } catch _ {
     0

@@ -6,7 +6,7 @@ import ./drawn { Name, Part, captions_in, content, split_off_captions, text_of }
 import ./helpers { map_of }
 import ./html_strips
 import ./layout { Format }
-import ./riders
+import ./riders_file
 import ./strip { Strip }
 import ./text_strips
 
@@ -56,7 +56,7 @@ fn strips_of(roster: Roster) -> List<List<Strip>> {
     "3 <-> 4: 5 m, bridge Brug",
   ])
   days = [none, closures.of(network, ["Brug"])]
-  everyone = riders.read(file, network)
+  everyone = riders_file.read(file, network)
   numbers.map(
     number => days.flat_map(day => commute.plan(network, everyone[number - 1], day).strips)
   )

@@ -8,7 +8,7 @@ import ./html_strips
 import ./layout { Format }
 import ./map_file
 import ./network { Length }
-import ./riders
+import ./riders_file
 import ./text_strips
 
 // With so few numbers, a road has some that are shared and some that aren't.
@@ -151,7 +151,7 @@ fn read_page(page: Str, format: Format) -> Text {
 fn check_drawings(map: Str, rider: Str, closed: [Text], format: Format, expected: Str) {
   network = map_file.read(map)
   strips =
-    commute.plan(network, riders.read(rider, network)[0], closures.of(network, closed)).strips
+    commute.plan(network, riders_file.read(rider, network)[0], closures.of(network, closed)).strips
   words = expected.replace(" ", "")
   expect read_text(text_strips.draw(strips, format), format) == words
   expect read_page(html_strips.draw(strips, format), format) == words
