@@ -57,71 +57,81 @@ pub fn read(text: Str, network: Network) -> List<Rider> {
   riders
 }
 
+// The order of the checks decides which of several mistakes is reported.
 fn read_rider(number: Int, heading: Statement, details: [Statement], network: Network) -> Rider {
-  var stops = List<Stop>()
-  for statement in details {
-    only: Direction? = match statement.keyword {
-      "home" | "work" | "short" => continue
-      "stop" => none
-      "stop-to-work" => :to_work
-      "stop-to-home" => :to_home
-      else => fail statement.mistake("expected {keywords}, but found '{statement.keyword}'")
-    }
+  lines = sort_lines(details, network)
+  short_name = read_short_name(heading, lines.short)
+  home = read_endpoint("home", heading, lines.home, network)
+  work = read_endpoint("work", heading, lines.work, network)
 
-    stops.push(Stop { junction: statement.find_junction(network, statement.rest), only })
-  }
-
-  short_name = read_short_name(heading, details)
-  home = read_endpoint("home", heading, details, network)
-  work = read_endpoint("work", heading, details, network)
-  if stop_in_doubtful_order(details) is some(stop) {
+  // A stop for the ride home that's below `work` may have been listed in riding order, which is the
+  // wrong way round. That can't matter if it's that ride's only stop.
+  if lines.late_stop is some(late) and lines.stops.count(stop => stop.only != :to_work) > 1 {
     order = "in order from home to work, and the ride home takes them last first"
-    fail stop.mistake("{heading.rest}'s stops go above 'work', {order}")
+    fail late.mistake("{heading.rest}'s stops go above 'work', {order}")
   }
 
-  Rider { name: heading.rest, short_name, number, home, work, stops }
+  Rider { name: heading.rest, short_name, number, home, work, stops: lines.stops }
 }
 
-// A stop for the ride home that's below `work` may have been listed in riding order, which is the
-// wrong way round. That can't matter if it's that ride's only stop.
-fn stop_in_doubtful_order(details: [Statement]) -> read Statement? {
-  if details.count(statement => statement.keyword is "stop" | "stop-to-home") < 2 { return none }
+// One rider's lines, by their keywords.
+data Lines {
+  short: List<read Statement> = [],
+  home: List<read Statement> = [],
+  work: List<read Statement> = [],
+  stops: List<Stop> = [],
+  late_stop: read Statement? = none,  // the first `stop-to-home` below `work`
+}
 
-  work_at = try details.find_where(statement => statement.keyword == "work")
-  details[work_at..].first_where(statement => statement.keyword == "stop-to-home")
+fn sort_lines(details: [Statement], network: Network) -> Lines {
+  var lines = Lines {}
+  for statement in details {
+    match statement.keyword {
+      "short" => lines.short.push(statement)
+      "home" => lines.home.push(statement)
+      "work" => lines.work.push(statement)
+      "stop" => lines.stops.push(read_stop(statement, none, network))
+      "stop-to-work" => lines.stops.push(read_stop(statement, :to_work, network))
+      "stop-to-home" => {
+        lines.stops.push(read_stop(statement, :to_home, network))
+        if lines.late_stop is none and not lines.work.is_empty() { lines.late_stop = statement }
+      }
+      else => fail statement.mistake("expected {keywords}, but found '{statement.keyword}'")
+    }
+  }
+
+  lines
 }
 
 const keywords = "'rider', 'home', 'work', 'stop', 'stop-to-work', 'stop-to-home' or 'short'"
 
-fn read_short_name(heading: Statement, details: [Statement]) -> Text? {
-  var name: Text? = none
-  for statement in details {
-    if statement.keyword != "short" { continue }
-    if name is not none {
-      fail statement.mistake("{heading.rest} already has a 'short' line")
-    }
+fn read_stop(statement: Statement, only: Direction?, network: Network) -> Stop {
+  Stop { junction: statement.find_junction(network, statement.rest), only }
+}
 
-    if statement.rest.is_empty() {
-      fail statement.mistake("expected a short name for {heading.rest}, as in 'short Jan'")
-    }
-
-    name = statement.rest
+fn read_short_name(heading: Statement, found: [read Statement]) -> Text? {
+  statement = try found.first()
+  if statement.rest.is_empty() {
+    fail statement.mistake("expected a short name for {heading.rest}, as in 'short Jan'")
   }
 
-  name
+  refuse_a_second(heading, found)
+  statement.rest
 }
 
 fn read_endpoint(
   keyword: Str,
   heading: Statement,
-  details: [Statement],
+  found: [read Statement],
   network: Network,
 ) -> JunctionId {
-  found = details.filter(statement => statement.keyword == keyword)
-  if found.get(1) is some(second) {
-    fail second.mistake("{heading.rest} already has a '{keyword}' line")
-  }
-
   statement = found.first() else fail heading.mistake("{heading.rest} needs a '{keyword}' line")
+  refuse_a_second(heading, found)
   statement.find_junction(network, statement.rest)
+}
+
+fn refuse_a_second(heading: Statement, found: [read Statement]) {
+  if found.get(1) is some(second) {
+    fail second.mistake("{heading.rest} already has a '{second.keyword}' line")
+  }
 }

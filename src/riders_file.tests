@@ -85,6 +85,18 @@ test "mistakes" {
   expect complaint_about("rider A\nstop 1 2") == "2: the map has no junction 1 2, only: 1 Place 1"
 }
 
+test "of several mistakes in a rider, the kind decides which is reported, and not the line" {
+  rider = "rider A\nstop 1\nwork 2\nstop-to-home 3"
+  expect complaint_about("{rider}\nshort\nstop 99\nvia 5") == "6: the map has no junction 99"
+  expect complaint_about("{rider}\nshort\nvia 5\nstop 99").starts_with("6: expected 'rider'")
+  expect complaint_about("{rider}\nhome 88\nshort").starts_with("6: expected a short name")
+  expect complaint_about("{rider}\nwork 4\nhome 88\nhome 4") == "7: A already has a 'home' line"
+  expect complaint_about("{rider}\nwork 4\nhome 88") == "6: the map has no junction 88"
+  expect complaint_about("{rider}\nwork 4") == "1: A needs a 'home' line"
+  expect complaint_about("{rider}\nwork 4\nhome 4") == "5: A already has a 'work' line"
+  expect complaint_about("{rider}\nhome 4").starts_with("4: A's stops go above 'work'")
+}
+
 test "a comment ends at a line separator, such as a word processor's soft return" {
   text = "rider Bram\nhome 1 # by the church\u{2028}stop 2\nwork 3"
   expect read(text, map_of([]))[0].stops == [Stop { junction: 2 }]
