@@ -1,5 +1,6 @@
 // What's known to be closed on the day that the strips are for, and what that leaves of the map.
 import unicode
+import ./names { tidy }
 import ./network { CrossingId, Group, Network }
 
 // `names` are spelled as the map defines them. `open` is the map without the closed links. It keeps
@@ -71,8 +72,6 @@ pub fn of(network: Network, names: [Text]) -> Closures? {
 
   Closures { names: spelled, open: network.without(closed) }
 }
-
-fn tidy(name: Str) -> Text { unicode.words(name).join(" ") }
 
 // A crossing counts as a group of one.
 fn look_up(network: Network, name: Str) -> Group? {

@@ -1,6 +1,6 @@
 // The group's map: its junctions, the links between them, and the unreliable crossings.
 import unicode
-import ./spelling
+import ./names { key_of, letters_of }
 
 // Positions in a Network's lists. A JunctionId isn't the number on the sign, which can be shared.
 pub type JunctionId = Size
@@ -73,7 +73,7 @@ pub type NameClash = crossing(Crossing) | group(Group)
 pub fn Network.new() -> Network { Network {} }
 
 pub fn Network.add_junction(edit self, number: Int, place: Str) {
-  key = unicode.name_key(place)
+  key = key_of(place)
   if @by_name.has((number, key)) { fail EditError.same_junction_twice }
 
   id = @junctions.size
@@ -82,9 +82,6 @@ pub fn Network.add_junction(edit self, number: Int, place: Str) {
   @junctions.push(Junction { number, place, key })
   @links_by_junction.push([])
 }
-
-// Starting from the key gives the same letters to all the names that count as the same.
-fn letters_of(name: Str) -> Text { spelling.bare(unicode.name_key(name)) }
 
 // Returns the crossing with this name, which is added if it's new. A new name can't have the same
 // letters and digits as another, since it may be a second spelling of that one.
@@ -105,7 +102,7 @@ pub fn Network.add_crossing(edit self, kind: CrossingKind, name: Str) -> Crossin
 
   id = @crossings_by_letters.get_or_insert(letters_of(name), @crossings.size)
   if id == @crossings.size { @crossings.push(Crossing { kind, name }) }
-  if unicode.name_key(@crossings[id].name) != unicode.name_key(name) { fail EditError.too_like(id) }
+  if key_of(@crossings[id].name) != key_of(name) { fail EditError.too_like(id) }
   if @crossings[id].kind != kind { fail EditError.other_kind_of_crossing }
   id
 }
@@ -128,7 +125,7 @@ pub fn Network.find_crossing(self, name: Str) -> CrossingId? {
   }
 
   id = try @crossings_by_letters.get(letters_of(name))
-  if unicode.name_key(@crossings[id].name) == unicode.name_key(name) { id } else { none }
+  if key_of(@crossings[id].name) == key_of(name) { id } else { none }
 }
 
 pub fn Network.find_group(self, name: Str) -> Group? {
@@ -137,7 +134,7 @@ pub fn Network.find_group(self, name: Str) -> Group? {
   }
 
   group = @groups[try @groups_by_letters.get(letters_of(name))]
-  if unicode.name_key(group.name) == unicode.name_key(name) { group } else { none }
+  if key_of(group.name) == key_of(name) { group } else { none }
 }
 
 pub fn Network.add_link(edit self, link: Link) {
@@ -176,7 +173,7 @@ pub fn Network.find(self, number: Int, place: Str?) -> JunctionId {
   }
 
   if place is some(name) {
-    return @by_name.get((number, unicode.name_key(name))) else fail LookupError.unknown
+    return @by_name.get((number, key_of(name))) else fail LookupError.unknown
   }
 
   match @by_number.get(number) else fail LookupError.unknown {

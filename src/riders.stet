@@ -1,5 +1,5 @@
 // A rider, and where each of their two rides has to go.
-import unicode
+import ./names { key_of, tidy }
 import ./network { JunctionId }
 
 pub table Direction | destination: Str | title: Str     | arrival: Str {
@@ -21,9 +21,7 @@ pub data Rider {
   stops: List<Stop> = [],
 }
 
-pub fn Rider.is_named(self, name: Str) -> Bool {
-  unicode.name_key(@name) == unicode.name_key(unicode.words(name).join(" "))
-}
+pub fn Rider.is_named(self, name: Str) -> Bool { key_of(@name) == key_of(tidy(name)) }
 
 pub fn Rider.caption_name(self) -> Str { @short_name else @name }
 

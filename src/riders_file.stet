@@ -6,6 +6,7 @@
 //       stop 34
 //       work 46
 import unicode
+import ./names { key_of }
 import ./network { JunctionId, Network }
 import ./riders { Direction, Rider, Stop }
 import ./short_names { goes_by, has_namesake }
@@ -30,11 +31,11 @@ pub fn read(text: Str, network: Network) -> List<Rider> {
   }
 
   all = statements.read(text)
-  var riders = List<Rider>(), names = Set<Text>(), at = 0
+  var riders = List<Rider>(), keys = Set<Text>(), at = 0
   while at < all.size {
     invariant every i, rider in riders {
       rider.number == i + 1
-        and names.has(unicode.name_key(rider.name))
+        and keys.has(unicode.name_key(rider.name))
         and every earlier in riders[..i] { earlier.name != rider.name }
     }
 
@@ -43,7 +44,7 @@ pub fn read(text: Str, network: Network) -> List<Rider> {
       fail heading.mistake("expected a rider's name, as in 'rider Anneke'")
     }
 
-    if not names.add(unicode.name_key(heading.rest)) {
+    if not keys.add(key_of(heading.rest)) {
       fail heading.mistake("there's already a rider named {heading.rest}")
     }
 

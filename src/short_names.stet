@@ -1,5 +1,6 @@
 // Finds the riders whose short names don't say whose strip it is, as someone else goes by them too.
 import unicode
+import ./names { as_printed }
 import ./riders { Rider }
 
 pub spec fn goes_by(rider: Rider) -> Str { rider.short_name else rider.name }
@@ -13,13 +14,12 @@ pub spec fn has_namesake(riders: [Rider], at: Int) -> Bool {
   }
 }
 
-// Names are compared as they look in print, so it doesn't matter how an accent was typed.
 pub fn mark_shared(edit riders: List<Rider>) {
   claim riders.size == old riders.size and every i, rider in riders {
     rider == Rider { ..(old riders)[i], shares_short_name: has_namesake(old riders, i) }
   }
 
-  names = riders.map(rider => unicode.nfc(rider.caption_name()))
+  names = riders.map(rider => as_printed(rider.caption_name()))
   shared_names = repeated(names)
   for at, edit rider in riders {
     rider.shares_short_name = rider.short_name is not none and shared_names.has(names[at])

@@ -1,6 +1,7 @@
 // What the map file and the riders file have in common: each line is a keyword and the rest, and
 // both name junctions in the same way.
 import unicode
+import ./names
 import ./network { JunctionId, Network }
 
 pub data Statement { line: Int, keyword: Text, rest: Text }
@@ -16,7 +17,7 @@ pub fn read(text: Str) -> List<Statement> {
   for index, whole_line in with_plain_endings(text).trim_prefix("\u{feff}").lines() {
     line = index + 1
     (content, comment) = whole_line.cut('#')
-    tidy = unicode.words(content).join(" ")
+    tidy = names.tidy(content)
     if tidy.is_empty() { continue }
 
     // These could make two different place names look the same on a strip.
