@@ -30,13 +30,18 @@ pub fn read(text: Str) -> Network {
 
 const keywords = "'junction', 'link' or 'group'"
 
+// A link's line has ':' and "->", and a group's has ':'. So this catches one that has run into the
+// name before it.
+fn refuse_signs_of_a_line(statement: Statement, subject: Str, name: Str, advice: Str = "") {
+  if name.has(':') or name.contains("->") {
+    fail statement.mistake("{subject} can't contain ':' or '->'{advice}")
+  }
+}
+
 fn add_junction(edit network: Network, statement: Statement) {
   (number, some(place)) = statement.split_junction(statement.rest)
     else fail statement.mistake("a junction needs a place name, as in 'junction 12 Zaandam'")
-  if place.has(':') or place.contains("->") {
-    fail statement.mistake("a place name can't contain ':' or '->'")
-  }
-
+  refuse_signs_of_a_line(statement, "a place name", place)
   network.add_junction(number, place) catch _ {
     fail statement.mistake("junction {number} {place} is already on the map")
   }
@@ -70,21 +75,7 @@ fn add_crossing(edit network: Network, statement: Statement, text: Str) -> Cross
   malformed = statement.mistake("expected 'ferry NAME' or 'bridge NAME' after the comma")
   (word, some(name)) = text.trim().cut(' ') else fail malformed
   kind = CrossingKind.from_name(word) else fail malformed
-
-  // With anything tacked on, a name would be another crossing's, and wouldn't close with this one.
-  if name.has(':') or name.contains("->") {
-    advice = "rename it, or split the line if two have run together"
-    fail statement.mistake("a crossing's name can't contain ':' or '->', so {advice}")
-  }
-
-  if names_another_crossing(name) {
-    fail statement.mistake("a link can only have one crossing, so put a junction between them")
-  }
-
-  if name.has(',') {
-    fail statement.mistake("a crossing's name can't contain a comma")
-  }
-
+  check_crossing_name(statement, name)
   network.add_crossing(kind, name) catch e {
     :too_like(other) = e else fail statement.mistake("{name} can't be both a ferry and a bridge")
     advice = "spell them the same, or rename one if they're different crossings"
@@ -92,16 +83,37 @@ fn add_crossing(edit network: Network, statement: Statement, text: Str) -> Cross
   }
 }
 
-// Whether there's a "ferry NAME" or a "bridge NAME" inside the name. In what reads as a list,
-// such as "Pont + bridge ?", that NAME needn't have a letter or a digit.
-fn names_another_crossing(name: Str) -> Bool {
-  has_kind_before_last(spelling.words(name))
-    or has_kind_before_last(name.split_in(ascii_set(" ,;/+&")))
+// With anything tacked on, a name would be another crossing's, and wouldn't close with this one.
+//
+// The order of these checks decides the message. Each fault often brings the later ones with it: a
+// link that has run into the name may have a crossing, and a second crossing often follows a comma.
+fn check_crossing_name(statement: Statement, name: Str) {
+  advice = ", so rename it, or split the line if two have run together"
+  refuse_signs_of_a_line(statement, "a crossing's name", name, advice)
+  if names_another_crossing(name) {
+    fail statement.mistake("a link can only have one crossing, so put a junction between them")
+  }
+
+  if name.has(',') {
+    fail statement.mistake("a crossing's name can't contain a comma")
+  }
 }
 
-fn has_kind_before_last(words: [Str]) -> Bool {
-  words.find_where(word => CrossingKind.from_name(word) is not none) is some(at)
-    and at < words.size - 1
+// Whether the word "ferry" or "bridge" begins another crossing inside the name. It does if another
+// word follows, or if it's an item of what reads as a list, such as "Pont + bridge ?".
+fn names_another_crossing(name: Str) -> Bool {
+  words = spelling.words(name)
+  at = words.find_where(word => CrossingKind.from_name(word) is not none) else return false
+  at < words.size - 1 or is_list_item(name, words[at])
+}
+
+const list_signs = ascii_set(" ,;/+&")
+
+// Whether the name's last word has a list's sign after it, and one or nothing before it.
+fn is_list_item(name: Str, last_word: Str) -> Bool {
+  (before, after) = name.cut_last_text(last_word)
+  next = after?.bytes.first() else return false
+  list_signs.has(next) and (before.is_empty() or list_signs.has(before[before.size - 1]))
 }
 
 fn add_group(edit network: Network, statement: Statement) {
@@ -109,10 +121,9 @@ fn add_group(edit network: Network, statement: Statement) {
   (heading, some(listed)) = statement.rest.cut(':') else fail malformed
   name = heading.trim()
   if name.is_empty() { fail malformed }
-  if name.contains("->") {
-    fail statement.mistake("a group's name can't contain ':' or '->'")
-  }
 
+  // The name ends at the first ':', so only "->" can be found here. Any other ':' is in a member.
+  refuse_signs_of_a_line(statement, "a group's name", name)
   if listed.is_empty() {
     fail statement.mistake("group {name} needs at least one crossing")
   }

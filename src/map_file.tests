@@ -149,6 +149,28 @@ test "a second crossing whose name is missing or has no letters is refused" {
   expect read_crossings([text]) fails Mistake { line: 4, .. }
 }
 
+test "at the end of a name, ferry or bridge is refused just if it has a list's signs on both sides" {
+  before = each("", "Pont ", "Pont;", "Pont + ", "Pont (", "Pont &(", "Cambridge/", "Cambridge-")
+  kind = each("ferry", "bridge")
+  after = each("", " ?", "/", "&?", ")", ") ?", "?+")
+  is_listed =
+    before is "" | "Pont " | "Pont;" | "Pont + " | "Cambridge/" and after is " ?" | "/" | "&?"
+  expect complaint_about("link 34 -> 12 Zaandam: 5 m, ferry {before}{kind}{after}")
+    == if is_listed {
+      "4: a link can only have one crossing, so put a junction between them"
+    } else {
+      "no mistake"
+    }
+}
+
+test "of several faults in a crossing's name, the one that explains the others is reported" {
+  link = "link 34 -> 12 Zaandam: 5 m, ferry Pont"
+  expect complaint_about("{link}{link}").starts_with("4: a crossing's name can't contain ':' or")
+  expect complaint_about("{link}, bridge Brug").starts_with("4: a link can only have one crossing")
+  expect complaint_about("{link}, weekdays") == "4: a crossing's name can't contain a comma"
+  expect complaint_about("{link}\n{link},") == "5: a crossing's name can't contain a comma"
+}
+
 test "no name on the map can contain ':' or '->'" {
   sign = each(":", "->", "<->")
   name = each("{sign}Pont", "Zuid{sign}Pont", "Zuid {sign} Pont", "Pont{sign}")
