@@ -1,7 +1,7 @@
 // Finds the way around a closed crossing.
 import ./network { CrossingId, JunctionId, Network }
 import ./route {
-  Visit, avoids, crosses, end_of, has_made, is_true_to_map, stops_of, without_repeats,
+  Visit, avoids, crosses, end_of, is_split, is_true_to_map, stops_of, without_repeats,
 }
 import ./search { Obstacles }
 
@@ -42,21 +42,6 @@ pub spec fn accounts_for_stops(usual: [Visit], detour: Detour) -> Bool {
   }
 }
 
-// Whether dealing out the stops, each to one of two piles, can give these piles.
-pub spec fn is_split(stops: [JunctionId], kept: [JunctionId], skipped: [JunctionId]) -> Bool {
-  // No stop is lost.
-  claim if result {
-    every stop in stops { kept.has(stop) or skipped.has(stop) }
-  }
-
-  claim if result { stops.size == kept.size + skipped.size }
-
-  last = stops.last() else return kept.size == 0 and skipped.size == 0
-  earlier = stops[..stops.size - 1]
-  (kept.last() == last and is_split(earlier, kept[..kept.size - 1], skipped))
-    or (skipped.last() == last and is_split(earlier, kept, skipped[..skipped.size - 1]))
-}
-
 // Plans for the closure of `crossing`, which leads to `usual[far_side]`. Returns none if there's no
 // other way to the end of the ride.
 pub fn find(network: Network, usual: [Visit], far_side: Size, crossing: CrossingId) -> Detour? {
@@ -69,12 +54,12 @@ pub fn find(network: Network, usual: [Visit], far_side: Size, crossing: Crossing
 
   claim if result is some(detour) { accounts_for_stops(usual, detour) }
 
-  closure = Obstacles { closed: crossing }
   end = end_of(usual).junction
-  earliest = try earliest_turn_off(network, usual, far_side, closure)
+  earliest = try earliest_turn_off(network, usual, far_side, crossing)
 
   ahead = usual[earliest + 1..].filter(visit => visit.is_stop).map(visit => visit.junction)
-  (kept, skipped_stops) = sort_out_stops(network, usual[earliest].junction, ahead, end, closure)
+  (kept, skipped_stops) =
+    route.sort_out_stops(network, usual[earliest].junction, ahead, end, closed: crossing)
 
   // A stop between here and the crossing would strand the rider, so the turn-off comes before it.
   stretch = usual[earliest + 1..far_side]
@@ -87,7 +72,8 @@ pub fn find(network: Network, usual: [Visit], far_side: Size, crossing: Crossing
   }
 
   turn_off = Visit { junction: usual[leaves_at].junction, meters: usual[leaves_at].meters }
-  var around = ride_around(network, turn_off, kept, end, crossing, approach) catch _ {
+  obstacles = Obstacles { closed: crossing, barred: Set.of(approach) }
+  var around = route.plan_from(network, turn_off, kept, end, obstacles) catch _ {
     panic("each of these stops was found to be within reach")
   }
 
@@ -97,34 +83,6 @@ pub fn find(network: Network, usual: [Visit], far_side: Size, crossing: Crossing
   Detour { leaves_at, rejoins_at, route: around, skipped_stops }
 }
 
-// Returns the stops to keep and those to skip. They're kept in order, as long as the rider can get
-// to each, and from there to the end.
-pub fn sort_out_stops(
-  network: Network,
-  start: JunctionId,
-  stops: [JunctionId],
-  end: JunctionId,
-  closure: Obstacles,
-) -> (List<JunctionId>, List<JunctionId>) {
-  claim is_split(stops, result.0, result.1)
-
-  var kept = List<JunctionId>(), skipped = List<JunctionId>()
-  for stop in stops {
-    previous = kept.last() else start
-    if can_reach(network, previous, stop, closure) and can_reach(network, stop, end, closure) {
-      kept.push(stop)
-    } else {
-      skipped.push(stop)
-    }
-  }
-
-  (kept, skipped)
-}
-
-pub fn can_reach(network: Network, from: JunctionId, to: JunctionId, obstacles: Obstacles) -> Bool {
-  search.toward(network, to, [from], obstacles).meters_from(from) is not none
-}
-
 // Turning off any sooner than this position would miss a stop for no reason. It's the last stop
 // before the crossing that doesn't depend on it, or else the start of the ride. If the ride has
 // used this crossing before, it was open then, so only the part since then counts.
@@ -132,19 +90,19 @@ fn earliest_turn_off(
   network: Network,
   usual: [Visit],
   far_side: Size,
-  closure: Obstacles,
+  closed: CrossingId,
 ) -> Size? {
   proved require far_side < usual.size
   claim if result is some(position) { position < far_side }
-  claim if result is some(position) and closure.closed is some(closed) {
+  claim if result is some(position) {
     every i in position + 1..far_side { not crosses(network, usual[i], closed) }
   }
 
   for position in reverse 0..far_side {
     visit = usual[position]
-    is_first = position == 0 or visit.crossing(network) == closure.closed
+    is_first = position == 0 or visit.crossing(network) == closed
     if (is_first or visit.is_stop)
-        and can_reach(network, visit.junction, end_of(usual).junction, closure) {
+        and search.can_reach(network, visit.junction, end_of(usual).junction, closed) {
       return position
     }
 
@@ -169,39 +127,6 @@ fn last_useful(
   approach.find_last_where(junction => {
     onward.meters_from(junction) is some(meters) and shortest.meters_from(junction) == meters
   }) else panic("a shortest way from the first junction leaves the approach somewhere")
-}
-
-// The whole of the rest of the ride, from where it turns off.
-fn ride_around(
-  network: Network,
-  turn_off: Visit,
-  stops: [JunctionId],
-  end: JunctionId,
-  closed: CrossingId,
-  approach: [JunctionId],
-) -> List<Visit> {
-  proved require turn_off.link is none and not turn_off.is_stop
-  claim if succeeds {
-    is_true_to_map(network, result)
-      and avoids(network, result, closed)
-      and result[0].junction == turn_off.junction
-      and result[0].meters == turn_off.meters
-      and end_of(result).junction == end
-      and stops_of(result) == without_repeats(stops)
-  }
-
-  // Only the way to the first goal has to keep off the approach.
-  var around: List<Visit> = [turn_off], barred = Set.of(approach)
-  for done, stop in stops {
-    invariant has_made(around, stops[..done])
-
-    route.ride_to(edit around, network, stop, Obstacles { closed, barred })
-    route.mark_stop(edit around)
-    barred = Set()
-  }
-
-  route.ride_to(edit around, network, end, Obstacles { closed, barred })
-  around
 }
 
 // Cuts the detour off where the usual route takes over, and returns that position in the latter.

@@ -1,9 +1,9 @@
 // One ride of a commute: its usual route, and what to do at each crossing if that's closed.
-import ./detour { Detour, accounts_for_stops, gets_around, is_split }
+import ./detour { Detour, accounts_for_stops, gets_around }
 import ./network { CrossingId, JunctionId, Network }
 import ./riders { Itinerary }
-import ./route { Visit, crosses, is_true_to_map, stops_at, stops_of, without_repeats }
-import ./search { Obstacles }
+import ./route { Visit, crosses, is_split, is_true_to_map, stops_of, without_repeats }
+import ./search
 
 // One trip over a crossing, whose first link leads to the position `far_side` of the usual route.
 pub data Passage { crossing: CrossingId, far_side: Size, detour: Detour? }
@@ -31,7 +31,6 @@ pub spec fn keeps_to(network: Network, itinerary: Itinerary, usual: [Visit]) -> 
     and usual[0].link is none
     and usual[usual.size - 1].junction == itinerary.end
     and stops_of(usual) == without_repeats(itinerary.stops)
-    and every stop in itinerary.stops { stops_at(usual, stop) }
 }
 
 // The passage is the start of a trip over its crossing. Its detour turns off before that trip and
@@ -114,12 +113,13 @@ pub fn divert(open: Network, itinerary: Itinerary) -> Diversion? {
 
   start = itinerary.start
   end = itinerary.end
-  if not detour.can_reach(open, start, end, Obstacles {}) { return none }
+  if not search.can_reach(open, start, end) { return none }
 
+  // A junction that's listed twice in a row is one stop, so it mustn't be named twice as skipped.
   var stops = copy itinerary.stops
   stops.dedup()
   proof dedup_drops_repeats(itinerary.stops)
-  (kept, skipped_stops) = detour.sort_out_stops(open, start, stops, end, Obstacles {})
+  (kept, skipped_stops) = route.sort_out_stops(open, start, stops, end)
   reduced = Itinerary { start, stops: kept, end }
   ride = plan(open, reduced) catch _ { panic("each of these stops was found to be within reach") }
 

@@ -1,6 +1,6 @@
 // A route is a list of the junctions that a rider passes, in order.
 import ./network { CrossingId, JunctionId, LinkId, Network }
-import ./search { Obstacles }
+import ./search { Obstacles, can_reach }
 
 pub data Visit {
   junction: JunctionId,
@@ -35,10 +35,6 @@ pub spec fn avoids(network: Network, route: [Visit], crossing: CrossingId) -> Bo
   every visit in route { not crosses(network, visit, crossing) }
 }
 
-pub spec fn stops_at(route: [Visit], junction: JunctionId) -> Bool {
-  any visit in route { visit.is_stop and visit.junction == junction }
-}
-
 // The junctions at which the rider stops, in order.
 pub spec fn stops_of(route: [Visit]) -> [JunctionId] {
   route.filter(visit => visit.is_stop).map(visit => visit.junction)
@@ -53,8 +49,23 @@ pub spec fn without_repeats(stops: [JunctionId]) -> [JunctionId] {
   if earlier.last() == last { without_repeats(earlier) } else { without_repeats(earlier) + [last] }
 }
 
+// Whether dealing out the stops, each to one of two piles, can give these piles.
+pub spec fn is_split(stops: [JunctionId], kept: [JunctionId], skipped: [JunctionId]) -> Bool {
+  // No stop is lost.
+  claim if result {
+    every stop in stops { kept.has(stop) or skipped.has(stop) }
+  }
+
+  claim if result { stops.size == kept.size + skipped.size }
+
+  last = stops.last() else return kept.size == 0 and skipped.size == 0
+  earlier = stops[..stops.size - 1]
+  (kept.last() == last and is_split(earlier, kept[..kept.size - 1], skipped))
+    or (skipped.last() == last and is_split(earlier, kept, skipped[..skipped.size - 1]))
+}
+
 // The route makes just these stops, in this order, and has ridden no further than the last of them.
-pub spec fn has_made(route: [Visit], stops: [JunctionId]) -> Bool {
+spec fn has_made(route: [Visit], stops: [JunctionId]) -> Bool {
   end = route.last() else return false
   stops_of(route) == without_repeats(stops)
     and if stops.last() is some(last) {
@@ -69,6 +80,30 @@ pub fn Visit.crossing(self, network: Network) -> CrossingId? { network.links[try
 
 pub fn end_of(route: [Visit]) -> Visit { route[route.size - 1] }
 
+// Returns the stops to keep and those to skip. They're kept in order, as long as the rider can get
+// to each, and from there to the end.
+pub fn sort_out_stops(
+  network: Network,
+  start: JunctionId,
+  stops: [JunctionId],
+  end: JunctionId,
+  closed: CrossingId? = none,
+) -> (List<JunctionId>, List<JunctionId>) {
+  claim is_split(stops, result.0, result.1)
+
+  var kept = List<JunctionId>(), skipped = List<JunctionId>()
+  for stop in stops {
+    previous = kept.last() else start
+    if can_reach(network, previous, stop, closed) and can_reach(network, stop, end, closed) {
+      kept.push(stop)
+    } else {
+      skipped.push(stop)
+    }
+  }
+
+  (kept, skipped)
+}
+
 // The shortest route that visits the stops in this order.
 pub fn plan(
   network: Network,
@@ -80,26 +115,47 @@ pub fn plan(
   claim if succeeds { result[0].junction == start and result[0].meters == 0 }
   claim if succeeds { result[0].link is none }
   claim if succeeds { end_of(result).junction == end }
-  claim if succeeds {
-    every stop in stops { stops_at(result, stop) }
-  }
-
   claim if succeeds { stops_of(result) == without_repeats(stops) }
 
-  var route: List<Visit> = [Visit { junction: start }]
-  for done, stop in stops {
-    invariant has_made(route, stops[..done])
-    invariant every earlier in stops[..done] { stops_at(route, earlier) }
+  plan_from(network, Visit { junction: start }, stops, end)
+}
 
-    ride_to(edit route, network, stop)
-    mark_stop(edit route)
+// The same, for a route that may start partway through a ride. The closed crossing is avoided
+// throughout, but the barred junctions only on the way to the first stop, or to the end if there's
+// none.
+pub fn plan_from(
+  network: Network,
+  start: Visit,
+  stops: [JunctionId],
+  end: JunctionId,
+  take obstacles: Obstacles = Obstacles {},
+) -> List<Visit> {
+  proved require start.link is none and not start.is_stop
+  claim if succeeds {
+    is_true_to_map(network, result)
+      and result[0].junction == start.junction
+      and result[0].meters == start.meters
+      and result[0].link is none
+      and end_of(result).junction == end
+      and stops_of(result) == without_repeats(stops)
   }
 
-  ride_to(edit route, network, end)
+  claim if succeeds and obstacles.closed is some(closed) { avoids(network, result, closed) }
+
+  var route: List<Visit> = [start], ahead = obstacles
+  for done, stop in stops {
+    invariant has_made(route, stops[..done])
+
+    ride_to(edit route, network, stop, ahead)
+    mark_stop(edit route)
+    ahead.barred.clear()
+  }
+
+  ride_to(edit route, network, end, ahead)
   route
 }
 
-pub fn mark_stop(edit route: List<Visit>) {
+fn mark_stop(edit route: List<Visit>) {
   claim stops_of(route)
     == stops_of(old route) + if end_of(old route).is_stop { [] } else { [end_of(route).junction] }
 
@@ -107,12 +163,7 @@ pub fn mark_stop(edit route: List<Visit>) {
 }
 
 // Extends the route to the goal, by the shortest way that the obstacles allow.
-pub fn ride_to(
-  edit route: List<Visit>,
-  network: Network,
-  goal: JunctionId,
-  obstacles: Obstacles = Obstacles {},
-) {
+fn ride_to(edit route: List<Visit>, network: Network, goal: JunctionId, obstacles: Obstacles) {
   proved require is_true_to_map(network, route)
   claim is_true_to_map(network, route)
   claim if succeeds { end_of(route).junction == goal }

@@ -42,6 +42,15 @@ pub fn toward(
   Directions { obstacles, paths: search.paths }
 }
 
+pub fn can_reach(
+  network: Network,
+  from: JunctionId,
+  to: JunctionId,
+  closed: CrossingId? = none,
+) -> Bool {
+  toward(network, to, [from], Obstacles { closed }).meters_from(from) is not none
+}
+
 // Returns none if the goal can't be reached from there.
 pub fn Directions.meters_from(self, origin: JunctionId) -> Int? { @paths.cost(origin) }
 
