@@ -1,5 +1,5 @@
 // Makes all the strips for one rider: to work, home again, and the detours for both.
-import ./closures { Closures, apply_to }
+import ./day { Day }
 import ./harm { keep_off, rider_is_kept_off, rider_is_warned, stays_warned, warns_in_time }
 import ./network { Network }
 import ./ride { Diversion, Ride, is_diverted, is_planned, keeps_to }
@@ -15,29 +15,24 @@ pub data Commute { strips: List<Strip>, warnings: List<Text> }
 pub data Unrideable { message: Text }
 
 // The strips describe the rider's ride to work, and then their ride home.
-pub spec fn is_commute(
-  network: Network,
-  closures: Closures?,
-  rider: Rider,
-  strips: [Strip],
-) -> Bool {
+pub spec fn is_commute(day: Day, rider: Rider, strips: [Strip]) -> Bool {
   any split in 1..strips.size {
-    are_for_ride(network, closures, rider, :to_work, 0, strips[..split])
-      and are_for_ride(network, closures, rider, :to_home, split - 1, strips[split..])
+    are_for_ride(day, rider, :to_work, 0, strips[..split])
+      and are_for_ride(day, rider, :to_home, split - 1, strips[split..])
   }
 }
 
 spec fn are_for_ride(
-  network: Network,
-  closures: Closures?,
+  day: Day,
   rider: Rider,
   direction: Direction,
   letters_used: Int,
   strips: [Strip],
 ) -> Bool {
-  match closures {
-    none => are_everyday(network, rider, direction, letters_used, strips)
-    some(known) => are_diverted(network, known, rider, direction, letters_used, strips)
+  if day.closed.is_empty() {
+    are_everyday(day.everyday, rider, direction, letters_used, strips)
+  } else {
+    are_diverted(day, rider, direction, letters_used, strips)
   }
 }
 
@@ -58,8 +53,7 @@ spec fn are_everyday(
 // The ride is possible with nothing closed. The strips either say that now there's none, or
 // describe its diversion on what's left of the map.
 spec fn are_diverted(
-  network: Network,
-  closures: Closures,
+  day: Day,
   rider: Rider,
   direction: Direction,
   letters_used: Int,
@@ -67,26 +61,20 @@ spec fn are_diverted(
 ) -> Bool {
   any itinerary: Itinerary, everyday: List<Visit> {
     is_asked_for(rider, direction, itinerary)
-      and keeps_to(network, itinerary, everyday)
-      and ((strips.size == 1 and is_no_ride_strip(rider, direction, closures.names, strips[0]))
+      and keeps_to(day.everyday, itinerary, everyday)
+      and ((strips.size == 1 and is_no_ride_strip(rider, direction, day.closed, strips[0]))
         or any diversion: Diversion, notice: Notice {
-          is_diverted(closures.open, itinerary, diversion)
-            and notice.closed == closures.names
+          is_diverted(day.open, itinerary, diversion)
+            and notice.closed == day.closed
             and notice.skipped_stops == diversion.skipped_stops
             and notice.everyday_meters == everyday[everyday.size - 1].meters
-            and describe(
-              closures.open, rider, direction, diversion.ride, letters_used, notice, strips,
-            )
+            and describe(day.open, rider, direction, diversion.ride, letters_used, notice, strips)
         })
   }
 }
 
-spec fn map_of_the_day(network: Network, closures: Closures?) -> Network {
-  if closures is some(known) { known.open } else { network }
-}
-
-pub fn plan(network: Network, rider: Rider, closures: Closures? = none) -> Commute {
-  claim if succeeds { is_commute(network, closures, rider, result.strips) }
+pub fn plan(day: Day, rider: Rider) -> Commute {
+  claim if succeeds { is_commute(day, rider, result.strips) }
 
   // A letter names one detour, and no other strip of the rider's.
   claim if succeeds {
@@ -98,48 +86,38 @@ pub fn plan(network: Network, rider: Rider, closures: Closures? = none) -> Commu
   claim if succeeds {
     every usual in result.strips {
       if usual.label is "work" | "home" | "work*" | "home*" {
-        warns_in_time(map_of_the_day(network, closures), usual, result.strips)
+        warns_in_time(day.open, usual, result.strips)
       }
     }
   }
 
-  claim if succeeds and closures is some(known) and apply_to(network, known) {
-    keep_off(network, known.names, result.strips)
-  }
+  claim if succeeds { keep_off(day, result.strips) }
 
-  there = plan_ride(network, closures, rider, :to_work, 0)
-  back = plan_ride(network, closures, rider, :to_home, there.strips.size - 1)
-  spec map = map_of_the_day(network, closures)
-  proof stays_warned(map, there.strips[0], there.strips, there.strips + back.strips)
-  proof stays_warned(map, back.strips[0], back.strips, there.strips + back.strips)
+  there = plan_ride(day, rider, :to_work, 0)
+  back = plan_ride(day, rider, :to_home, there.strips.size - 1)
+  proof stays_warned(day.open, there.strips[0], there.strips, there.strips + back.strips)
+  proof stays_warned(day.open, back.strips[0], back.strips, there.strips + back.strips)
 
   Commute { strips: there.strips + back.strips, warnings: there.warnings + back.warnings }
 }
 
-fn plan_ride(
-  network: Network,
-  closures: Closures?,
-  rider: Rider,
-  direction: Direction,
-  letters_used: Size,
-) -> Commute {
+fn plan_ride(day: Day, rider: Rider, direction: Direction, letters_used: Size) -> Commute {
   claim if succeeds {
-    are_for_ride(network, closures, rider, direction, letters_used, result.strips)
-      and warns_in_time(map_of_the_day(network, closures), result.strips[0], result.strips)
+    are_for_ride(day, rider, direction, letters_used, result.strips)
+      and warns_in_time(day.open, result.strips[0], result.strips)
   }
 
-  claim if succeeds and closures is some(known) and apply_to(network, known) {
-    keep_off(network, known.names, result.strips)
-  }
+  claim if succeeds { keep_off(day, result.strips) }
 
   {
-    match closures {
-      none => plan_everyday(network, rider, direction, letters_used)
-      some(known) => plan_diverted(network, known, rider, direction, letters_used)
+    if day.is_ordinary() {
+      plan_everyday(day.everyday, rider, direction, letters_used)
+    } else {
+      plan_diverted(day, rider, direction, letters_used)
     }
   } catch gap {
-    from = network.junctions[gap.from]
-    to = network.junctions[gap.to]
+    from = day.everyday.junctions[gap.from]
+    to = day.everyday.junctions[gap.to]
     fail Unrideable { message: "{subject(rider, direction)} has no way from {from} to {to}" }
   }
 }
@@ -162,42 +140,32 @@ fn plan_everyday(
 }
 
 // It only fails if the ride is impossible with nothing closed.
-fn plan_diverted(
-  network: Network,
-  closures: Closures,
-  rider: Rider,
-  direction: Direction,
-  letters_used: Size,
-) -> Commute {
+fn plan_diverted(day: Day, rider: Rider, direction: Direction, letters_used: Size) -> Commute {
   claim if succeeds {
-    are_diverted(network, closures, rider, direction, letters_used, result.strips)
-      and warns_in_time(closures.open, result.strips[0], result.strips)
+    are_diverted(day, rider, direction, letters_used, result.strips)
+      and warns_in_time(day.open, result.strips[0], result.strips)
   }
 
-  claim if succeeds and apply_to(network, closures) {
-    keep_off(network, closures.names, result.strips)
-  }
+  claim if succeeds { keep_off(day, result.strips) }
 
   itinerary = rider.itinerary(direction)
-  everyday = route.plan(network, itinerary.start, itinerary.stops, itinerary.end)
-  Diversion { ride: planned, skipped_stops } = ride.divert(closures.open, itinerary)
+  everyday = route.plan(day.everyday, itinerary.start, itinerary.stops, itinerary.end)
+  Diversion { ride: planned, skipped_stops } = ride.divert(day.open, itinerary)
     else return Commute {
-      strips: [strip.for_no_ride(rider, direction, closures.names)],
+      strips: [strip.for_no_ride(rider, direction, day.closed)],
       warnings: ["the closures leave no way for {subject(rider, direction)}"],
     }
 
   notice: Notice? = Notice {
-    closed: closures.names,
+    closed: day.closed,
     skipped_stops,
     everyday_meters: end_of(everyday).meters,
   }
 
-  strips = strip.for_ride(closures.open, rider, direction, planned, letters_used, notice)
-  proof rider_is_warned(closures.open, rider, direction, planned, letters_used, notice, strips)
-  proof rider_is_kept_off(
-    network, closures, rider, direction, planned, letters_used, notice, strips,
-  )
-  Commute { strips, warnings: warnings(closures.open, rider, direction, planned) }
+  strips = strip.for_ride(day.open, rider, direction, planned, letters_used, notice)
+  proof rider_is_warned(day.open, rider, direction, planned, letters_used, notice, strips)
+  proof rider_is_kept_off(day, rider, direction, planned, letters_used, notice, strips)
+  Commute { strips, warnings: warnings(day.open, rider, direction, planned) }
 }
 
 fn warnings(network: Network, rider: Rider, direction: Direction, planned: Ride) -> List<Text> {

@@ -22,7 +22,7 @@ test "each 'No detour' has a warning, which is true of the map" (
     stops: stops.map(junction => Stop { junction }),
   }
 
-  planned = plan(network, rider)
+  planned = plan(Day.new(network), rider)
   alerts = planned.strips.flat_map(each => each.entries.flat_map(entry => entry.alerts))
   expect planned.warnings.size == alerts.count(alert => alert.starts_with("No detour"))
 

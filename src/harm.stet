@@ -1,7 +1,7 @@
 // What mustn't happen to a rider who has only the strips to go by: coming to a closed ferry or
 // bridge unwarned, taking its detour and ending up at that same crossing, or being sent over one
 // that was known to be closed. Only claims use this.
-import ./closures { Closures, apply_to, is_closed }
+import ./day { Day, is_closed }
 import ./network { CrossingId, Network, crossing_names_differ }
 import ./ride { Ride, is_planned }
 import ./riders { Direction, Itinerary, Rider }
@@ -42,11 +42,11 @@ spec fn lacks(entries: [Entry], mark: [u8]) -> Bool {
   }
 }
 
-// No strip has the mark of a crossing that `closed` names, by itself or in a group.
-pub spec fn keep_off(network: Network, closed: [Text], strips: [Strip]) -> Bool {
-  every id in 0..network.crossings.size {
-    if is_closed(network, closed, id) {
-      every strip in strips { lacks(strip.entries, full_name(network, id)) }
+// No strip has the mark of a crossing that's closed that day, by itself or in a group.
+pub spec fn keep_off(day: Day, strips: [Strip]) -> Bool {
+  every id in 0..day.everyday.crossings.size {
+    if is_closed(day.everyday, day.closed, id) {
+      every strip in strips { lacks(strip.entries, full_name(day.everyday, id)) }
     }
   }
 }
@@ -99,8 +99,7 @@ pub proof fn stays_warned(network: Network, usual: Strip, own: [Strip], all: [St
 }
 
 pub proof fn rider_is_kept_off(
-  network: Network,
-  closures: Closures,
+  day: Day,
   rider: Rider,
   direction: Direction,
   planned: Ride,
@@ -108,20 +107,20 @@ pub proof fn rider_is_kept_off(
   notice: Notice?,
   own: [Strip],
 ) {
-  require describe(closures.open, rider, direction, planned, letters_used, notice, own)
-  claim if apply_to(network, closures) { keep_off(network, closures.names, own) }
+  require describe(day.open, rider, direction, planned, letters_used, notice, own)
+  claim keep_off(day, own)
 
-  prove every id in 0..network.crossings.size {
-    if apply_to(network, closures) and is_closed(network, closures.names, id) {
-      every strip in own { lacks(strip.entries, full_name(network, id)) }
+  prove every id in 0..day.everyday.crossings.size {
+    if is_closed(day.everyday, day.closed, id) {
+      every strip in own { lacks(strip.entries, full_name(day.everyday, id)) }
     }
   } by {
-    mark_is_absent(closures.open, planned.route, own[0].entries, id)
+    mark_is_absent(day.open, planned.route, own[0].entries, id)
     prove every i, passage in with_detours(planned.passages) {
-      lacks(own[i + 1].entries, full_name(closures.open, id))
+      lacks(own[i + 1].entries, full_name(day.open, id))
     } by {
       if passage.detour is some(around) {
-        mark_is_absent(closures.open, around.route, own[i + 1].entries, id)
+        mark_is_absent(day.open, around.route, own[i + 1].entries, id)
       }
     }
   }

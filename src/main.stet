@@ -4,13 +4,12 @@
 import cli
 import io
 import system
-import ./closures { Closures, apply_to }
 import ./commute { is_commute }
+import ./day { Day }
 import ./harm { keep_off }
 import ./html_strips
 import ./layout { Format, PanelLength, Width }
 import ./map_file
-import ./network { Network }
 import ./riders { Rider }
 import ./riders_file
 import ./statements { Mistake }
@@ -85,11 +84,11 @@ fn choose(everyone: [Rider], names: [Text]) -> List<Rider> {
 }
 
 // The strips are those of each rider's commute in turn, and no others.
-spec fn are_commutes(network: Network, known: Closures?, chosen: [Rider], strips: [Strip]) -> Bool {
+spec fn are_commutes(day: Day, chosen: [Rider], strips: [Strip]) -> Bool {
   any each: List<List<Strip>> {
     each.size == chosen.size
       and strips == each.flat_map(own => own)
-      and every i, rider in chosen { is_commute(network, known, rider, each[i]) }
+      and every i, rider in chosen { is_commute(day, rider, each[i]) }
   }
 }
 
@@ -101,32 +100,28 @@ spec fn were_planned(options: Options, strips: [Strip]) -> Bool {
       any choose(among, names) returned chosen {
         among == everyone
           and names == options.rider
-          and any closures.of(map, closed) returned known {
-            map == network
+          and any Day.new(_, closed) returned day {
+            day.everyday.value == network
               and closed == options.closed
-              and are_commutes(network, known, chosen, strips)
-              and if known is some(today) { keep_off(network, today.names, strips) }
+              and are_commutes(day, chosen, strips)
+              and keep_off(day, strips)
           }
       }
     }
   }
 }
 
-fn plan_all(network: Network, known: Closures?, chosen: [Rider]) -> List<Strip> {
-  claim if succeeds { are_commutes(network, known, chosen, result) }
-  claim if succeeds and known is some(today) and apply_to(network, today) {
-    keep_off(network, today.names, result)
-  }
+fn plan_all(day: Day, chosen: [Rider]) -> List<Strip> {
+  claim if succeeds { are_commutes(day, chosen, result) }
+  claim if succeeds { keep_off(day, result) }
 
   var commutes = List<List<Strip>>()
   for done, rider in chosen {
     invariant commutes.size == done
-      and every i in 0..done { is_commute(network, known, chosen[i], commutes[i]) }
-    invariant if known is some(today) and apply_to(network, today) {
-      every own in commutes { keep_off(network, today.names, own) }
-    }
+      and every i in 0..done { is_commute(day, chosen[i], commutes[i]) }
+    invariant every own in commutes { keep_off(day, own) }
 
-    planned = commute.plan(network, rider, known) catch e {
+    planned = commute.plan(day, rider) catch e {
       fail Failure { trouble: :bad_input, message: e.message }
     }
 
@@ -156,14 +151,14 @@ fn run(options: Options) {
     fail Failure { trouble: :bad_input, message: "{riders_path}: there are no riders" }
   }
 
-  known = closures.of(network, options.closed) catch e {
+  day = Day.new(network, options.closed) catch e {
     fail Failure {
       trouble: :bad_command,
       message: "the map has no crossing or group named {e.name}",
     }
   }
 
-  strips = plan_all(network, known, choose(everyone, options.rider))
+  strips = plan_all(day, choose(everyone, options.rider))
   format = Format { width: options.width, panel_length: options.panel_length }
   write(strips, format, page_path) catch e {
     fail Failure { trouble: :lost_output, message: "couldn't write the strips: {e.unquoted()}" }

@@ -165,8 +165,9 @@ test "damaged input doesn't crash or hang the program" (
 fn output_size(map: Str, commutes: Str) -> Int {
   {
     network = map_file.read(map)
-    strips =
-      riders_file.read(commutes, network).flat_map(rider => commute.plan(network, rider).strips)
+    everyone = riders_file.read(commutes, network)
+    day = Day.new(network)
+    strips = everyone.flat_map(rider => commute.plan(day, rider).strips)
     text_strips.draw(strips, Format {}).size
   } catch _ {
     0

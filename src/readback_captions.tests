@@ -1,7 +1,7 @@
 // Reads back the panels' captions, from the text and the page, at any size and with awkward names.
 import unicode
-import ./closures
 import ./commute
+import ./day { Day }
 import ./drawn { Name, Part, captions_in, content, split_off_captions, text_of }
 import ./helpers { map_of }
 import ./html_strips
@@ -55,11 +55,9 @@ fn strips_of(roster: Roster) -> List<List<Strip>> {
     "2 <-> 3: 9 m",
     "3 <-> 4: 5 m, bridge Brug",
   ])
-  days = [none, closures.of(network, ["Brug"])]
+  days = [Day.new(network), Day.new(network, ["Brug"])]
   everyone = riders_file.read(file, network)
-  numbers.map(
-    number => days.flat_map(day => commute.plan(network, everyone[number - 1], day).strips)
-  )
+  numbers.map(number => days.flat_map(day => commute.plan(day, everyone[number - 1]).strips))
 }
 
 // The everyday strips and a set for a closure are checked together.

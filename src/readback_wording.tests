@@ -1,8 +1,8 @@
 // Reads back what's drawn, as text and as a page, at any size and with awkward names. What it
 // should say is worked out from the road itself, without any of the program's code.
 import unicode
-import ./closures
 import ./commute
+import ./day { Day }
 import ./drawn { Name, Part, between, content, text_of }
 import ./html_strips
 import ./layout { Format }
@@ -150,8 +150,8 @@ fn read_page(page: Str, format: Format) -> Text {
 // Both drawings of Ann's strips have the `expected` words, apart from spaces.
 fn check_drawings(map: Str, rider: Str, closed: [Text], format: Format, expected: Str) {
   network = map_file.read(map)
-  strips =
-    commute.plan(network, riders_file.read(rider, network)[0], closures.of(network, closed)).strips
+  ann = riders_file.read(rider, network)[0]
+  strips = commute.plan(Day.new(network, closed), ann).strips
   words = expected.replace(" ", "")
   expect read_text(text_strips.draw(strips, format), format) == words
   expect read_page(html_strips.draw(strips, format), format) == words

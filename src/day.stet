@@ -1,20 +1,26 @@
-// What's known to be closed on the day that the strips are for, and what that leaves of the map.
+// The day that the strips are for: what's known to be closed, and what that leaves of the map.
 import unicode
 import ./names { tidy }
 import ./network { CrossingId, Group, Network }
 
-// `names` are spelled as the map defines them. `open` is the map without the closed links. It keeps
-// every junction and crossing, so their ids mean the same on both maps.
-pub data Closures { names: List<Text>, open: Network }
+// `open` keeps every junction and crossing, so their ids mean the same on both maps. On an ordinary
+// day nothing is closed, and the two share one map.
+pub type Day {
+  pub readonly closed: List<Text>,         // crossings and groups, spelled as the map defines them
+  pub readonly everyday: Frozen<Network>,  // the whole map
+  pub readonly open: Frozen<Network>,      // the map without the closed links
+}
+  claim is_left_of(@everyday, @closed, @open)
+  claim if @closed.is_empty() { identical(@open, @everyday) }
 
 pub data UnknownName { name: Text }
 
 // The map has lost the links of each crossing that's named, and nothing else.
-pub spec fn apply_to(network: Network, closures: Closures) -> Bool {
-  closures.open.junctions == network.junctions
-    and closures.open.crossings == network.crossings
-    and closures.open.links == network.links.filter(link => {
-      not (link.crossing is some(id) and is_closed(network, closures.names, id))
+spec fn is_left_of(network: Network, closed: [Text], open: Network) -> Bool {
+  open.junctions == network.junctions
+    and open.crossings == network.crossings
+    and open.links == network.links.filter(link => {
+      not (link.crossing is some(id) and is_closed(network, closed, id))
     })
 }
 
@@ -34,29 +40,29 @@ spec fn is_on_map(network: Network, name: Text) -> Bool {
 }
 
 // Closes each crossing or group that's named. No names means an ordinary day.
-pub fn of(network: Network, names: [Text]) -> Closures? {
-  claim if succeeds { (result is none) == names.is_empty() }
-  claim if succeeds and result is some(closures) { apply_to(network, closures) }
-
-  claim if succeeds and result is some(closures) {
-    every each in closures.names { is_on_map(network, each) }
+pub fn Day.new(take network: Network, names: [Text] = []) -> Day {
+  claim if succeeds { identical(result.everyday.value, network) }
+  claim if succeeds { result.closed.is_empty() == names.is_empty() }
+  claim if succeeds {
+    every each in result.closed { is_on_map(network, each) }
   }
 
   // It has each name that was given, and no other.
-  claim if succeeds and result is some(closures) {
+  claim if succeeds {
     (every name in names {
-      any each in closures.names { unicode.name_key(each) == unicode.name_key(tidy(name)) }
+      any each in result.closed { unicode.name_key(each) == unicode.name_key(tidy(name)) }
     })
-      and every each in closures.names {
+      and every each in result.closed {
         any name in names { unicode.name_key(each) == unicode.name_key(tidy(name)) }
       }
   }
 
-  if names.is_empty() { return none }
+  everyday = Frozen.of(network)
+  if names.is_empty() { return Day { closed: [], everyday, open: everyday } }
 
   var spelled = List<Text>(), closed = Set<CrossingId>()
   for done, name in names {
-    invariant every id: CrossingId { closed.has(id) == is_closed(network, spelled, id) }
+    invariant every id: CrossingId { closed.has(id) == is_closed(everyday, spelled, id) }
     invariant every given in names[..done] {
       any each in spelled { unicode.name_key(each) == unicode.name_key(tidy(given)) }
     }
@@ -65,13 +71,16 @@ pub fn of(network: Network, names: [Text]) -> Closures? {
       any given in names[..done] { unicode.name_key(each) == unicode.name_key(tidy(given)) }
     }
 
-    group = look_up(network, tidy(name)) else fail UnknownName { name }
+    group = look_up(everyday, tidy(name)) else fail UnknownName { name }
     spelled.push_unique(group.name)
     closed.extend(group.members)
   }
 
-  Closures { names: spelled, open: network.without(closed) }
+  open = Frozen.of(everyday.without(closed))
+  Day { closed: spelled, everyday, open }
 }
+
+pub fn Day.is_ordinary(self) -> Bool { @closed.is_empty() }
 
 // A crossing counts as a group of one.
 fn look_up(network: Network, name: Str) -> Group? {

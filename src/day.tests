@@ -15,7 +15,7 @@ fn river() -> Network {
     """)
 }
 
-fn closing(names: [Text]) -> Closures { of(river(), names) else panic("something is closed") }
+fn closing(names: [Text]) -> Day { Day.new(river(), names) }
 
 fn open_links(names: [Text]) -> List<Int> {
   closing(names).open.links.map(link => Int(link.meters))
@@ -26,7 +26,7 @@ test "a name closes every link of its crossing or its group, and no other" {
   expect open_links(["High water"]) == [4, 5]
   expect open_links(["Storm, or ice"]) == [1, 2, 5]
   expect open_links(["Brug", "High water"]) == [5]
-  expect of(river(), []) is none
+  expect closing([]).is_ordinary() and open_links([]) == [1, 2, 3, 4, 5]
 }
 
 test "only the links that are left are found from a junction" {
@@ -35,11 +35,11 @@ test "only the links that are left are found from a junction" {
 }
 
 test "the names keep their order, come once each, and are spelled as on the map" {
-  expect closing(["veer", " HIGH \u{a0}water ", "het\tschouw", "VEER", "High water"]).names
+  expect closing(["veer", " HIGH \u{a0}water ", "het\tschouw", "VEER", "High water"]).closed
     == ["Veer", "High water", "Het Schouw"]
 }
 
 test "a name that's only like one on the map is unknown" {
   name = each("", "High-water", "HetSchouw", "Véér", "ferry Veer", "Veer, Brug", "Dijk")
-  expect of(river(), ["Brug", name]) fails UnknownName { .. }
+  expect closing(["Brug", name]) fails UnknownName { .. }
 }
