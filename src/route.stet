@@ -148,7 +148,7 @@ pub fn plan_from(
 
     ride_to(edit route, network, stop, ahead)
     mark_stop(edit route)
-    ahead.barred.clear()
+    ahead.barred = Set()
   }
 
   ride_to(edit route, network, end, ahead)
