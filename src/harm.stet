@@ -4,9 +4,9 @@
 import ./day { Day, is_closed }
 import ./network { CrossingId, Network, crossing_names_differ }
 import ./ride { Ride, is_planned }
-import ./riders { Direction, Itinerary, Rider }
+import ./riders { Itinerary }
 import ./route { Visit, avoids }
-import ./strip { Entry, Notice, Strip }
+import ./strip { Entry, RideContext, Strip }
 import ./strip_rules { alert_position, describe, full_name, letter_of, shows, with_detours }
 
 // Every crossing that's marked on `usual` has an alert at an earlier junction.
@@ -53,18 +53,16 @@ pub spec fn keep_off(day: Day, strips: [Strip]) -> Bool {
 
 // `own` are the strips of one ride.
 pub proof fn rider_is_warned(
-  network: Network,
-  rider: Rider,
-  direction: Direction,
+  context: RideContext,
   planned: Ride,
-  letters_used: Int,
-  notice: Notice?,
+  everyday_meters: Int,
   own: [Strip],
 ) {
-  require any itinerary: Itinerary { is_planned(network, itinerary, planned) }
-  require describe(network, rider, direction, planned, letters_used, notice, own)
-  claim warns_in_time(network, own[0], own)
+  require any itinerary: Itinerary { is_planned(context.day.open, itinerary, planned) }
+  require describe(context, planned, everyday_meters, own)
+  claim warns_in_time(context.day.open, own[0], own)
 
+  spec network = context.day.open
   prove every i, passage in planned.passages {
     warns_of(
       network,
@@ -80,7 +78,7 @@ pub proof fn rider_is_warned(
         == with_detours(planned.passages[..i]) + [passage] + with_detours(planned.passages[i + 1..])
       prove with_detours(planned.passages).get(earlier) == passage
       spec lettered = own[earlier + 1]
-      prove lettered.label == letter_of(planned.passages, letters_used, notice, i)
+      prove lettered.label == letter_of(context, planned.passages, i)
       mark_is_absent(network, around.route, lettered.entries, passage.crossing)
       prove leads_around(
         lettered,
@@ -99,17 +97,15 @@ pub proof fn stays_warned(network: Network, usual: Strip, own: [Strip], all: [St
 }
 
 pub proof fn rider_is_kept_off(
-  day: Day,
-  rider: Rider,
-  direction: Direction,
+  context: RideContext,
   planned: Ride,
-  letters_used: Int,
-  notice: Notice?,
+  everyday_meters: Int,
   own: [Strip],
 ) {
-  require describe(day.open, rider, direction, planned, letters_used, notice, own)
-  claim keep_off(day, own)
+  require describe(context, planned, everyday_meters, own)
+  claim keep_off(context.day, own)
 
+  spec day = context.day
   prove every id in 0..day.everyday.crossings.size {
     if is_closed(day.everyday, day.closed, id) {
       every strip in own { lacks(strip.entries, full_name(day.everyday, id)) }

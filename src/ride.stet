@@ -8,10 +8,8 @@ import ./search
 // One trip over a crossing, whose first link leads to the position `far_side` of the usual route.
 pub data Passage { crossing: CrossingId, far_side: Size, detour: Detour? }
 
-pub data Ride { route: List<Visit>, passages: List<Passage> }
-
-// The ride that takes an everyday one's place on a day with closures.
-pub data Diversion { ride: Ride, skipped_stops: List<JunctionId> }
+// A ride only skips stops on a day with closures.
+pub data Ride { route: List<Visit>, passages: List<Passage>, skipped_stops: List<JunctionId> = [] }
 
 // All that a planned ride promises. It takes the route that the itinerary asks for, and each trip
 // over a crossing has one passage.
@@ -67,10 +65,15 @@ spec fn rides_on(network: Network, visit: Visit, crossing: CrossingId) -> Bool {
   crosses(network, visit, crossing) and not visit.is_stop
 }
 
-pub fn plan(network: Network, itinerary: Itinerary) -> Ride {
-  claim if succeeds { is_planned(network, itinerary, result) }
+// The ride along this route, with a passage for each trip over a crossing.
+pub fn along(network: Network, take usual: List<Visit>) -> Ride {
+  proved require is_true_to_map(network, usual) and usual[0].link is none
+  claim every itinerary: Itinerary {
+    if keeps_to(network, itinerary, usual) { is_planned(network, itinerary, result) }
+  }
 
-  usual = route.plan(network, itinerary.start, itinerary.stops, itinerary.end)
+  claim result.skipped_stops.is_empty()
+
   var passages = List<Passage>()
   for far_side in 1..usual.size {
     invariant every passage in passages {
@@ -96,20 +99,26 @@ pub fn plan(network: Network, itinerary: Itinerary) -> Ride {
   Ride { route: usual, passages }
 }
 
-// The diversion has the itinerary's ends, and each stop is either made in its turn or skipped.
-pub spec fn is_diverted(open: Network, itinerary: Itinerary, diversion: Diversion) -> Bool {
+fn plan(network: Network, itinerary: Itinerary) -> Ride {
+  claim if succeeds { is_planned(network, itinerary, result) }
+
+  along(network, route.plan(network, itinerary.start, itinerary.stops, itinerary.end))
+}
+
+// The ride has the itinerary's ends, and each stop is either made in its turn or skipped.
+pub spec fn is_diverted(open: Network, itinerary: Itinerary, ride: Ride) -> Bool {
   any reduced: Itinerary {
     reduced.start == itinerary.start
       and reduced.end == itinerary.end
-      and is_split(without_repeats(itinerary.stops), reduced.stops, diversion.skipped_stops)
-      and is_planned(open, reduced, diversion.ride)
+      and is_split(without_repeats(itinerary.stops), reduced.stops, ride.skipped_stops)
+      and is_planned(open, reduced, ride)
   }
 }
 
 // Plans the ride on what's left of the map, without the stops that are cut off. Returns none if
 // there's no way from its start to its end.
-pub fn divert(open: Network, itinerary: Itinerary) -> Diversion? {
-  claim if result is some(diversion) { is_diverted(open, itinerary, diversion) }
+pub fn divert(open: Network, itinerary: Itinerary) -> Ride? {
+  claim if result is some(found) { is_diverted(open, itinerary, found) }
 
   start = itinerary.start
   end = itinerary.end
@@ -123,7 +132,7 @@ pub fn divert(open: Network, itinerary: Itinerary) -> Diversion? {
   reduced = Itinerary { start, stops: kept, end }
   ride = plan(open, reduced) catch _ { panic("each of these stops was found to be within reach") }
 
-  Diversion { ride, skipped_stops }
+  Ride { ..ride, skipped_stops }
 }
 
 proof fn dedup_drops_repeats(stops: [JunctionId]) {

@@ -152,7 +152,7 @@ test "detours match a slow model on well-connected maps" {
 fn diverted(links: [Str], stops: List<JunctionId>) -> Text {
   open = map_of(links).without(Set.of([CrossingId(0)]))
   diversion = divert(open, Itinerary { start: 1, stops, end: 9 }) else return "none"
-  "{outline(diversion.ride.route)} skips {diversion.skipped_stops}"
+  "{outline(diversion.route)} skips {diversion.skipped_stops}"
 }
 
 test "a diversion skips a stop on an island, once for each of its turns" {
@@ -181,7 +181,7 @@ test "on a diversion, an earlier stop wins over later ones" {
 
 // Checks a diversion against the rules of NOTES.md, worked out slowly on a map that never had the
 // closed links.
-fn compare_diversion(sketches: [Sketch], closed: [CrossingId], itinerary: Itinerary) -> Diversion? {
+fn compare_diversion(sketches: [Sketch], closed: [CrossingId], itinerary: Itinerary) -> Ride? {
   surfaces = closed.map(id => [Surface.ferry, Surface.bridge][id])
   bare = map_from(sketches.filter(sketch => not surfaces.has(sketch.surface)))
   found = divert(map_from(sketches).without(Set.of(closed)), itinerary)
@@ -200,11 +200,11 @@ fn compare_diversion(sketches: [Sketch], closed: [CrossingId], itinerary: Itiner
     }
   }
 
-  expect diversion.skipped_stops == skipped
   expect shortest(bare.links, kept.last() else itinerary.start, itinerary.end)
-    == end_of(diversion.ride.route).meters - meters
-  expect diversion.ride == plan(bare, Itinerary { ..itinerary, stops: kept })
-  _ = compare_detours(bare, diversion.ride)
+    == end_of(diversion.route).meters - meters
+  expect diversion
+    == Ride { ..plan(bare, Itinerary { ..itinerary, stops: kept }), skipped_stops: skipped }
+  _ = compare_detours(bare, diversion)
   diversion
 }
 
@@ -223,7 +223,7 @@ test "diversions match a slow model" (
 }
 
 test "diversions match a slow model on well-connected maps" {
-  var rng = random.new(8), found = List<Diversion?>()
+  var rng = random.new(8), found = List<Ride?>()
   for _ in 0..1500 {
     sketches = well_connected(edit rng)
     closed = List.filled_by(1 + rng.below(2), _ => CrossingId(rng.below(2)))
@@ -234,6 +234,5 @@ test "diversions match a slow model on well-connected maps" {
   diversions = found.filter_map(each => each)
   expect found.size - diversions.size > 100
   expect diversions.count(each => each.skipped_stops.size > 0) > 100
-  expect diversions.count(each => each.ride.passages.any(passage => passage.detour is not none))
-    > 100
+  expect diversions.count(each => each.passages.any(passage => passage.detour is not none)) > 100
 }

@@ -1,4 +1,5 @@
 // What each of a rider's strips says, before it's fitted to a width.
+import ./day { Day }
 import ./detour { Detour }
 import ./network { JunctionId, Network }
 import ./ride { Passage, Ride, is_prepared }
@@ -35,9 +36,9 @@ pub data Strip {
   ending: List<Note>,
 }
 
-// What a ride's strips add on a day with closures. `everyday_meters` is the length of the same ride
-// with nothing closed.
-pub data Notice { closed: List<Text>, skipped_stops: List<JunctionId>, everyday_meters: Int }
+// Which ride a set of strips is for. The letters of its detours go on after `letters_used`, so that
+// no two of a rider's match.
+pub data RideContext { day: read Day, rider: read Rider, direction: Direction, letters_used: Size }
 
 fn entries_of(network: Network, route: [Visit], alerts_at: fn(Size) -> List<Text>) -> List<Entry> {
   claim shows(network, route, result)
@@ -73,108 +74,102 @@ fn entries_of(network: Network, route: [Visit], alerts_at: fn(Size) -> List<Text
 }
 
 // The strip for a ride, followed by one for each of its detours. Those have letters, which can't be
-// mistaken for junctions. The letters go on after `letters_used`, so that no two of a rider's
-// match.
-pub fn for_ride(
-  network: Network,
-  rider: Rider,
-  direction: Direction,
-  ride: Ride,
-  letters_used: Size,
-  notice: Notice? = none,
-) -> List<Strip> {
-  proved require is_true_to_map(network, ride.route)
-  proved require every passage in ride.passages { is_prepared(network, ride.route, passage) }
-  claim describe(network, rider, direction, ride, letters_used, notice, result)
+// mistaken for junctions. `everyday_meters` is the length of the same ride with nothing closed.
+pub fn for_ride(context: RideContext, ride: Ride, everyday_meters: Int) -> List<Strip> {
+  proved require is_true_to_map(context.day.open, ride.route)
+  proved require every passage in ride.passages {
+    is_prepared(context.day.open, ride.route, passage)
+  }
+
+  claim describe(context, ride, everyday_meters, result)
 
   var lettered = List<(Passage, Text)>(), detours = List<Strip>()
   for done, passage in ride.passages {
     invariant lettered.size == done and every i, (each, name) in lettered {
-      each == ride.passages[i] and name == letter_of(ride.passages, letters_used, notice, i)
+      each == ride.passages[i] and name == letter_of(context, ride.passages, i)
     }
 
     invariant detours.size == with_detours(ride.passages[..done]).size
     invariant every i, each in with_detours(ride.passages[..done]) {
-      detours[i].label == letter_for(letters_used + i) + star_for(notice)
-        and is_detour_strip(network, rider, direction, ride.route, each, notice, detours[i])
+      detours[i].label == letter_for(context.letters_used + i) + star_for(context.day)
+        and is_detour_strip(context, ride.route, each, detours[i])
     }
 
-    name = starred(letter(letters_used + detours.size), notice)
+    name = starred(letter(context.letters_used + detours.size), context.day)
     lettered.push((passage, name))
     if passage.detour is some(around) {
-      detours.push(
-        detour_strip(network, rider, direction, ride.route, passage, around, name, notice)
-      )
+      detours.push(detour_strip(context, ride.route, passage, around, name))
     }
   }
 
-  [usual_strip(network, rider, direction, ride.route, lettered, notice)] + detours
+  [usual_strip(context, ride, everyday_meters, lettered)] + detours
 }
 
 fn usual_strip(
-  network: Network,
-  rider: Rider,
-  direction: Direction,
-  usual: [Visit],
+  context: RideContext,
+  ride: Ride,
+  everyday_meters: Int,
   lettered: [(Passage, Text)],
-  notice: Notice?,
 ) -> Strip {
-  proved require is_true_to_map(network, usual)
-  claim is_usual_strip(network, rider, direction, usual, notice, result)
+  proved require is_true_to_map(context.day.open, ride.route)
+  claim is_usual_strip(context, ride, everyday_meters, result)
   claim every (passage, name) in lettered {
     if result.entries.get(alert_position(passage)) is some(entry) {
-      any text in entry.alerts { text == alert_text(network, passage, name) }
+      any text in entry.alerts { text == alert_text(context.day.open, passage, name) }
     }
   }
 
   claim every at, entry in result.entries {
     every text in entry.alerts {
       any (passage, name) in lettered {
-        at == alert_position(passage) and text == alert_text(network, passage, name)
+        at == alert_position(passage) and text == alert_text(context.day.open, passage, name)
       }
     }
   }
 
-  meters = end_of(usual).meters
-  var heading: List<Note> = [
-    Note { style: :title, text: "{rider.name}: {direction.title}, {meters} m" },
-  ]
-  var ending: List<Note> = [Note { style: :title, text: "Arrive {direction.arrival}" }]
-  if notice is some(changes) {
-    heading.push(closed_note(changes.closed))
-    heading.append(skip_notes(network, changes.skipped_stops))
-    ending.push(Note {
+  RideContext { day, direction, .. } = context
+  meters = end_of(ride.route).meters
+  var strip =
+    begin_strip(context, starred(direction.destination, day), "{direction.title}, {meters} m")
+  strip.entries = entries_of(day.open, ride.route, at => {
+    lettered.filter_map(((passage, name)) => alert(day.open, passage, name, at))
+  })
+
+  strip.ending.push(Note { style: :title, text: "Arrive {direction.arrival}" })
+  if not day.is_ordinary() {
+    strip.heading.append(skip_notes(day.open, ride.skipped_stops))
+    strip.ending.push(Note {
       style: :plain,
-      text: "{difference(meters - changes.everyday_meters)} than usual",
+      text: "{difference(meters - everyday_meters)} than usual",
     })
   }
 
-  Strip {
-    rider: rider.caption_name(),
-    rider_number: rider.number,
-    needs_number: rider.shares_short_name,
-    label: starred(direction.destination, notice),
-    heading,
-    entries: entries_of(network, usual, at => {
-      lettered.filter_map(((passage, name)) => alert(network, passage, name, at))
-    }),
-    ending,
-  }
+  strip
 }
 
 // The strip for a ride that the closures leave no way for.
-pub fn for_no_ride(rider: Rider, direction: Direction, closed: [Text]) -> Strip {
-  claim is_no_ride_strip(rider, direction, closed, result)
+pub fn for_no_ride(context: RideContext) -> Strip {
+  proved require not context.day.is_ordinary()
+  claim is_no_ride_strip(context, result)
+
+  direction = context.direction
+  begin_strip(context, starred(direction.destination, context.day), "no {direction.title}")
+}
+
+// Every strip says whose it is, and then its title and what's closed.
+fn begin_strip(context: RideContext, take label: Text, title: Str) -> Strip {
+  RideContext { day, rider, .. } = context
+  var heading: List<Note> = [Note { style: :title, text: "{rider.name}: {title}" }]
+  if not day.is_ordinary() {
+    heading.push(Note { style: :alert, text: "Closed: {day.closed.join(", ")}" })
+  }
 
   Strip {
     rider: rider.caption_name(),
     rider_number: rider.number,
     needs_number: rider.shares_short_name,
-    label: "{direction.destination}*",
-    heading: [
-      Note { style: :title, text: "{rider.name}: no {direction.title}" },
-      closed_note(closed),
-    ],
+    label,
+    heading,
     entries: [],
     ending: [],
   }
@@ -194,24 +189,25 @@ fn alert(network: Network, passage: Passage, name: Str, at: Size) -> Text? {
 }
 
 fn detour_strip(
-  network: Network,
-  rider: Rider,
-  direction: Direction,
+  context: RideContext,
   usual: [Visit],
   passage: Passage,
   around: Detour,
   name: Str,
-  notice: Notice?,
 ) -> Strip {
-  proved require passage.detour == around and is_true_to_map(network, around.route)
-  claim result.label == name
-    and is_detour_strip(network, rider, direction, usual, passage, notice, result)
+  proved require passage.detour == around and is_true_to_map(context.day.open, around.route)
+  claim result.label == name and is_detour_strip(context, usual, passage, result)
 
-  crossing = network.crossings[passage.crossing]
-  var heading: List<Note> = [Note { style: :title, text: "{rider.name}: detour {name}" }]
-  if notice is some(changes) { heading.push(closed_note(changes.closed)) }
-  heading.push(Note { style: :plain, text: "On the {direction.title}, if {crossing} is closed" })
-  heading.append(skip_notes(network, around.skipped_stops))
+  RideContext { day, direction, .. } = context
+  crossing = day.open.crossings[passage.crossing]
+  var strip = begin_strip(context, name, "detour {name}")
+  strip.heading.push(Note {
+    style: :plain,
+    text: "On the {direction.title}, if {crossing} is closed",
+  })
+
+  strip.heading.append(skip_notes(day.open, around.skipped_stops))
+  strip.entries = entries_of(day.open, around.route, _ => [])
 
   rejoined = usual[around.rejoins_at].meters
   extra = end_of(around.route).meters - rejoined
@@ -221,22 +217,11 @@ fn detour_strip(
     "Rejoin the {direction.title} at {rejoined} m"
   }
 
-  Strip {
-    rider: rider.caption_name(),
-    rider_number: rider.number,
-    needs_number: rider.shares_short_name,
-    label: name,
-    heading,
-    entries: entries_of(network, around.route, _ => []),
-    ending: [
-      Note { style: :title, text: next },
-      Note { style: :plain, text: "{end_of(usual).meters + extra} m in all, {difference(extra)}" },
-    ],
-  }
-}
-
-fn closed_note(closed: [Text]) -> Note {
-  Note { style: :alert, text: "Closed: {closed.join(", ")}" }
+  strip.ending = [
+    Note { style: :title, text: next },
+    Note { style: :plain, text: "{end_of(usual).meters + extra} m in all, {difference(extra)}" },
+  ]
+  strip
 }
 
 fn skip_notes(network: Network, stops: [JunctionId]) -> List<Note> {
@@ -248,8 +233,8 @@ fn difference(extra: Int) -> Text {
 }
 
 // The star keeps a strip for a day with closures from being taken for an everyday one.
-fn starred(label: Str, notice: Notice?) -> Text {
-  if notice is none { label } else { "{label}*" }
+fn starred(label: Str, day: Day) -> Text {
+  if day.is_ordinary() { label } else { "{label}*" }
 }
 
 // A, B and so on to Z, and then AA, AB and so on.

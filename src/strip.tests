@@ -1,17 +1,30 @@
 import ./helpers { map_of }
 import ./map_file
 import ./network { JunctionId }
-import ./riders { Itinerary }
 
+fn ann() -> Rider { Rider { name: "Ann", number: 1, home: 1, work: 9 } }
+
+// Ann's ride to work and its detours.
 fn strips(
-  network: Network,
+  day: Day,
   start: JunctionId,
   stops: List<JunctionId>,
   end: JunctionId,
-  notice: Notice? = none,
+  skipped_stops: List<JunctionId> = [],
+  everyday_meters: Int = 0,
 ) -> List<Strip> {
-  rider = Rider { name: "Ann", number: 1, home: start, work: end }
-  for_ride(network, rider, :to_work, ride.plan(network, Itinerary { start, stops, end }), 0, notice)
+  planned = Ride { ..ride.along(day.open, route.plan(day.open, start, stops, end)), skipped_stops }
+  rider = ann()
+  for_ride(
+    RideContext { day, rider, direction: :to_work, letters_used: 0 },
+    planned,
+    everyday_meters,
+  )
+}
+
+// A day on a map with these links, on which what's `closed` is out of Ann's way.
+fn day_with(links: List<Str>, closed: [Text]) -> Day {
+  Day.new(map_of(links + ["5 <-> 6: 1 m, ferry Ice", "5 <-> 6: 1 m, bridge Brug"]), closed)
 }
 
 fn texts(notes: [Note]) -> List<Text> { notes.map(note => note.text) }
@@ -29,7 +42,7 @@ test "a place is named at the ends, at a stop, and if its number is used elsewhe
     link 3 C -> 4: 100 m
     link 4 -> 5: 1000 m
     """)
-  entries = strips(network, 0, [3], 4)[0].entries
+  entries = strips(Day.new(network), 0, [3], 4)[0].entries
   expect entries.map(entry => entry.place else "") == ["A", "", "C", "D", "E"]
   expect entries.map(entry => (entry.leg else 0, entry.meters))
     == [(0, 0), (1, 1), (10, 11), (100, 111), (1000, 1111)]
@@ -45,7 +58,8 @@ test "the rider is told of a detour where it turns off, and how to rejoin" {
     "2 <-> 4: 50 m",
     "5 <-> 9: 15 m",
   ])
-  [usual, first, second] = strips(network, 1, [], 9) else panic("two crossings have a detour")
+  [usual, first, second] =
+    strips(Day.new(network), 1, [], 9) else panic("two crossings have a detour")
   expect usual.entries.map(entry => entry.alerts.join("; ")) == [
     "",
     "Pont closed? Take detour A",
@@ -62,7 +76,8 @@ test "the rider is told of a detour where it turns off, and how to rejoin" {
 }
 
 test "a detour names the stop that it skips, and can be the shorter ride" {
-  island = strips(map_of(["1 <-> 2: 10 m, ferry Pont", "1 <-> 9: 5 m"]), 1, [2], 9)[1]
+  network = map_of(["1 <-> 2: 10 m, ferry Pont", "1 <-> 9: 5 m"])
+  island = strips(Day.new(network), 1, [2], 9)[1]
   expect texts(island.heading).last() == "Skips the stop at 2 Place 2"
 
   // The usual ride is back at junction 1 after 20 m, and the rest is the same.
@@ -70,9 +85,9 @@ test "a detour names the stop that it skips, and can be the shorter ride" {
 }
 
 test "on a day with closures, a ride and its detour have a star and say what's changed" {
-  network = map_of(["1 <-> 2: 10 m, ferry Pont", "1 <-> 9: 5 m"])
-  notice = Notice { closed: ["Ice", "Brug"], skipped_stops: [7, 3], everyday_meters: 20 }
-  [ride, around] = strips(network, 1, [2], 9, notice) else panic("the first trip has a detour")
+  day = day_with(["1 <-> 2: 10 m, ferry Pont", "1 <-> 9: 5 m"], ["Ice", "Brug"])
+  [ride, around] = strips(day, 1, [2], 9, skipped_stops: [7, 3], everyday_meters: 20)
+    else panic("the first trip has a detour")
   expect (ride.label, around.label) == ("work*", "A*")
   expect texts(ride.heading) == [
     "Ann: ride to work, 25 m",
@@ -92,13 +107,15 @@ test "on a day with closures, a ride and its detour have a star and say what's c
 
 test "a ride on a day with closures is compared with the everyday one" {
   (everyday_meters, difference) = each((4, "1 m more"), (5, "0 m more"), (6, "1 m less"))
-  notice = Notice { closed: ["Ice"], skipped_stops: [], everyday_meters }
-  expect texts(strips(map_of(["1 <-> 9: 5 m"]), 1, [], 9, notice)[0].ending)
+  day = day_with(["1 <-> 9: 5 m"], ["Ice"])
+  expect texts(strips(day, 1, [], 9, everyday_meters: everyday_meters)[0].ending)
     == ["Arrive at work", "{difference} than usual"]
 }
 
 test "a strip for no ride has only its title and what's closed" {
-  strip = for_no_ride(Rider { name: "Ann", number: 1, home: 1, work: 9 }, :to_home, ["Ice"])
+  day = day_with([], ["Ice"])
+  rider = ann()
+  strip = for_no_ride(RideContext { day, rider, direction: :to_home, letters_used: 0 })
   expect strip.label == "home*" and texts(strip.heading) == ["Ann: no ride home", "Closed: Ice"]
   expect strip.entries.is_empty() and strip.ending.is_empty()
 }

@@ -1,29 +1,27 @@
 // What a ride's strips have to say, word for word. Only claims use this, and it shares no code with
 // strip.stet, so that one slip can't change both.
+import ./day { Day }
 import ./detour { Detour }
 import ./network { CrossingId, JunctionId, Network }
 import ./ride { Passage, Ride }
 import ./riders { Direction, Rider }
 import ./route { Visit }
-import ./strip { Entry, Note, Notice, Strip }
+import ./strip { Entry, Note, RideContext, Strip }
 
 // The first strip is the usual ride's. Then each detour has one, and they're lettered in order.
 pub spec fn describe(
-  network: Network,
-  rider: Rider,
-  direction: Direction,
+  context: RideContext,
   ride: Ride,
-  letters_used: Int,
-  notice: Notice?,
+  everyday_meters: Int,
   strips: [Strip],
 ) -> Bool {
   detoured = with_detours(ride.passages)
   strips.size == 1 + detoured.size
-    and is_usual_strip(network, rider, direction, ride.route, notice, strips[0])
-    and has_alerts(network, ride.passages, letters_used, notice, strips[0].entries)
+    and is_usual_strip(context, ride, everyday_meters, strips[0])
+    and has_alerts(context, ride.passages, strips[0].entries)
     and every i, passage in detoured {
-      strips[i + 1].label == letter_for(letters_used + i) + star_for(notice)
-        and is_detour_strip(network, rider, direction, ride.route, passage, notice, strips[i + 1])
+      strips[i + 1].label == letter_for(context.letters_used + i) + star_for(context.day)
+        and is_detour_strip(context, ride.route, passage, strips[i + 1])
     }
 }
 
@@ -39,42 +37,45 @@ spec fn belongs_to(rider: Rider, strip: Strip) -> Bool {
 }
 
 pub spec fn is_usual_strip(
-  network: Network,
-  rider: Rider,
-  direction: Direction,
-  usual: [Visit],
-  notice: Notice?,
+  context: RideContext,
+  ride: Ride,
+  everyday_meters: Int,
   strip: Strip,
 ) -> Bool {
-  end = usual.last() else return false
+  RideContext { day, rider, direction, .. } = context
+  end = ride.route.last() else return false
   belongs_to(rider, strip)
-    and strip.label == direction.destination.bytes + star_for(notice)
-    and (match notice {
-      none => strip.heading.size == 1 and strip.ending.size == 1
-      some(changes) => says_what_has_changed(network, changes, end.meters, strip)
+    and strip.label == direction.destination.bytes + star_for(day)
+    and (if day.closed.is_empty() {
+      strip.heading.size == 1 and strip.ending.size == 1
+    } else {
+      says_what_has_changed(day, ride.skipped_stops, end.meters - everyday_meters, strip)
     })
     and strip.heading[0].text == "{rider.name}: {direction.title}, {end.meters} m"
-    and shows(network, usual, strip.entries)
+    and shows(day.open, ride.route, strip.entries)
     and adds_up(strip.entries)
     and strip.ending[0].text == "Arrive {direction.arrival}"
 }
 
-pub spec fn star_for(notice: Notice?) -> [u8] {
-  if notice is none { [] } else { ['*'] }
+pub spec fn star_for(day: Day) -> [u8] {
+  if day.closed.is_empty() { [] } else { ['*'] }
 }
 
 // What's closed and what's skipped come after the title, and the difference after the arrival.
-spec fn says_what_has_changed(network: Network, notice: Notice, meters: Int, strip: Strip) -> Bool {
-  strip.heading.size == 2 + notice.skipped_stops.size
-    and says_closed(notice.closed, strip.heading[1])
-    and (every i, stop in notice.skipped_stops {
-      strip.heading[2 + i].text == skip_text(network, stop)
-    })
+spec fn says_what_has_changed(
+  day: Day,
+  skipped_stops: [JunctionId],
+  extra_meters: Int,
+  strip: Strip,
+) -> Bool {
+  strip.heading.size == 2 + skipped_stops.size
+    and says_closed(day.closed, strip.heading[1])
+    and (every i, stop in skipped_stops { strip.heading[2 + i].text == skip_text(day.open, stop) })
     and strip.ending.size == 2
-    and (if meters < notice.everyday_meters {
-      strip.ending[1].text == "{notice.everyday_meters - meters} m less than usual"
+    and (if extra_meters < 0 {
+      strip.ending[1].text == "{-extra_meters} m less than usual"
     } else {
-      strip.ending[1].text == "{meters - notice.everyday_meters} m more than usual"
+      strip.ending[1].text == "{extra_meters} m more than usual"
     })
 }
 
@@ -82,39 +83,30 @@ pub spec fn says_closed(closed: [Text], note: Note) -> Bool {
   note.style == :alert and note.text == "Closed: " + closed.join(", ")
 }
 
-pub spec fn is_no_ride_strip(
-  rider: Rider,
-  direction: Direction,
-  closed: [Text],
-  strip: Strip,
-) -> Bool {
+pub spec fn is_no_ride_strip(context: RideContext, strip: Strip) -> Bool {
+  RideContext { day, rider, direction, .. } = context
   belongs_to(rider, strip)
     and strip.label == "{direction.destination}*"
     and strip.heading.size == 2
     and strip.heading[0].text == "{rider.name}: no {direction.title}"
-    and says_closed(closed, strip.heading[1])
+    and says_closed(day.closed, strip.heading[1])
     and strip.entries.size == 0
     and strip.ending.size == 0
 }
 
 // Each passage has its alert, and there are no others.
-pub spec fn has_alerts(
-  network: Network,
-  passages: [Passage],
-  letters_used: Int,
-  notice: Notice?,
-  entries: [Entry],
-) -> Bool {
+pub spec fn has_alerts(context: RideContext, passages: [Passage], entries: [Entry]) -> Bool {
+  network = context.day.open
   (every i, passage in passages {
     entries.get(alert_position(passage)) is some(entry) and any text in entry.alerts {
-      text == alert_text(network, passage, letter_of(passages, letters_used, notice, i))
+      text == alert_text(network, passage, letter_of(context, passages, i))
     }
   })
     and every at, entry in entries {
       every text in entry.alerts {
         any i, passage in passages {
           at == alert_position(passage)
-            and text == alert_text(network, passage, letter_of(passages, letters_used, notice, i))
+            and text == alert_text(network, passage, letter_of(context, passages, i))
         }
       }
     }
@@ -132,9 +124,9 @@ pub spec fn alert_text(network: Network, passage: Passage, letter: [u8]) -> [u8]
 }
 
 // The letter for the detour of `passages[i]`.
-pub spec fn letter_of(passages: [Passage], letters_used: Int, notice: Notice?, i: Int) -> [u8] {
+pub spec fn letter_of(context: RideContext, passages: [Passage], i: Int) -> [u8] {
   if 0 <= i <= passages.size {
-    letter_for(letters_used + with_detours(passages[..i]).size) + star_for(notice)
+    letter_for(context.letters_used + with_detours(passages[..i]).size) + star_for(context.day)
   } else {
     []
   }
@@ -157,26 +149,24 @@ pub spec fn alphabet_position(letters: [u8]) -> Int {
 }
 
 pub spec fn is_detour_strip(
-  network: Network,
-  rider: Rider,
-  direction: Direction,
+  context: RideContext,
   usual: [Visit],
   passage: Passage,
-  notice: Notice?,
   strip: Strip,
 ) -> Bool {
+  RideContext { day, rider, direction, .. } = context
   around = passage.detour else return false
-  reason_at = if notice is none { 1 } else { 2 }
+  reason_at = if day.closed.is_empty() { 1 } else { 2 }
   belongs_to(rider, strip)
     and strip.heading.size == reason_at + 1 + around.skipped_stops.size
     and strip.heading[0].text == "{rider.name}: detour {strip.label}"
-    and (if notice is some(changes) { says_closed(changes.closed, strip.heading[1]) })
+    and (if not day.closed.is_empty() { says_closed(day.closed, strip.heading[1]) })
     and strip.heading[reason_at].text
-      == "On the {direction.title}, if " + full_name(network, passage.crossing) + " is closed"
+      == "On the {direction.title}, if " + full_name(day.open, passage.crossing) + " is closed"
     and (every i, stop in around.skipped_stops {
-      strip.heading[reason_at + 1 + i].text == skip_text(network, stop)
+      strip.heading[reason_at + 1 + i].text == skip_text(day.open, stop)
     })
-    and shows(network, around.route, strip.entries)
+    and shows(day.open, around.route, strip.entries)
     and adds_up(strip.entries)
     and (every entry in strip.entries { entry.alerts.size == 0 })
     and says_how_to_go_on(direction, usual, around, strip)
