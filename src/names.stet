@@ -14,8 +14,9 @@
 import unicode
 import ./spelling
 
-// One space between words, and none at either end.
-pub fn tidy(text: Str) -> Text { unicode.words(text).join(" ") }
+// One space between words, and none at either end. It's inline since every line of a file is
+// tidied.
+pub inline fn tidy(text: Str) -> Text { unicode.words(text).join(" ") }
 
 // For the names in captions, where a reader can tell "Jan" from "jan".
 pub fn as_printed(name: Str) -> Text { unicode.nfc(name) }
